@@ -1,0 +1,130 @@
+// The pieces that a player owns, and the only ways to change them.
+import ./family { Family }
+import ./piece { Kind, Piece, larger }
+
+// A tile that isn't placed is in the tray, where its position means nothing.
+pub data Tile { piece: Piece, is_placed: Bool = false }
+
+pub fn Tile.kind(self) -> Kind { @piece.kind }
+
+fn Tile.with_kind(self, kind: Kind) -> Tile { Tile { ..self, piece: Piece { ..@piece, kind } } }
+
+// `stock` has the family of each large piece that the player started with. `splits` goes up with
+// each split, and down with each merge.
+pub type Board {
+  pub readonly stock: List<Family> = [],
+  pub readonly tiles: Map<Int, Tile> = Map(),
+  pub readonly splits: Int = 0,
+  next_id: Int = 0,
+}
+  // The total area, counted in the smallest cells, is always what it was at the start.
+  claim @tiles.values().sum(tile_area) == @stock.sum(large_area)
+  // So is the number of small pieces that everything could be cut into.
+  claim @tiles.values().sum(tile_parts) == 16 * @stock.size
+  // The score depends only on the pieces that there are, and not on the moves that led to them.
+  claim @tiles.size == @stock.size + 3 * @splits
+  claim every id, _ in @tiles { id < @next_id }
+
+fn tile_area(tile: Tile) -> Int { tile.kind().area() }
+fn tile_parts(tile: Tile) -> Int { tile.kind().scale.parts }
+fn large_area(family: Family) -> Int { 16 * family.cell_count }
+
+// One large piece of each of these families, all in the tray.
+pub fn Board.new(stock: [Family]) -> Board {
+  claim result.stock == stock and result.splits == 0
+
+  var board = Board {}
+  for family in stock { board.deal(family) }
+  board
+}
+
+fn Board.deal(edit self, family: Family) {
+  @stock.push(family)
+  @tiles[@next_id] = Tile { piece: Piece { kind: Kind { family, scale: :large } } }
+  @next_id += 1
+}
+
+pub fn Board.area(self) -> Int { @tiles.values().sum(tile_area) }
+
+// However a player splits and merges, they can't earn a score below zero.
+pub proof fn score_is_never_negative(board: Board) { claim board.splits >= 0 }
+
+// Moves, turns or flips a tile so that it lies as `place` does. It stays the same kind.
+pub fn Board.arrange(edit self, id: Int, place: Tile) {
+  claim @area() == old @area() and @splits == old @splits and @stock == old @stock
+
+  kind = @tiles.get(id)?.kind() else return
+  @tiles[id] = place.with_kind(kind)
+}
+
+// Cuts a tile into four where it lies, and returns their ids.
+pub fn Board.split(edit self, id: Int) -> [Int; 4]? {
+  claim @area() == old @area() and @stock == old @stock
+  claim (result is not none) == (old @tiles.get(id) is some(tile) and tile.kind().scale != :small)
+  claim if result is none { identical(self, old self) } else { @splits == old @splits + 1 }
+  claim every other, tile in old @tiles { other == id or @tiles.get(other) == tile }
+
+  Tile { piece, is_placed } = copy (try @tiles.get(id))
+  [a, b, c, d] = try piece.quarters()
+  first = @next_id
+  _ = @tiles.swap_remove(id)
+  @tiles[first] = Tile { piece: a, is_placed }
+  @tiles[first + 1] = Tile { piece: b, is_placed }
+  @tiles[first + 2] = Tile { piece: c, is_placed }
+  @tiles[first + 3] = Tile { piece: d, is_placed }
+  @next_id += 4
+  @splits += 1
+  [first, first + 1, first + 2, first + 3]
+}
+
+// Joins four matching tiles into one of the next size, which lies as `place` does. Returns its id.
+pub fn Board.merge(edit self, ids: [Int; 4], place: Tile) -> Int? {
+  claim @area() == old @area() and @stock == old @stock
+  claim (result is not none) == can_merge(old @tiles, ids)
+  claim if result is none { identical(self, old self) } else { @splits == old @splits - 1 }
+  claim every other, tile in old @tiles { ids.has(other) or @tiles.get(other) == tile }
+
+  [a, b, c, d] = ids
+  if a == b or a == c or a == d or b == c or b == d or c == d { return none }
+  kind = try @kind_of(a)
+  if @kind_of(b) != kind or @kind_of(c) != kind or @kind_of(d) != kind { return none }
+  scale = try larger(kind.scale)
+
+  _ = @tiles.swap_remove(a)
+  _ = @tiles.swap_remove(b)
+  _ = @tiles.swap_remove(c)
+  _ = @tiles.swap_remove(d)
+  @tiles[@next_id] = place.with_kind(Kind { ..kind, scale })
+  @next_id += 1
+  @splits -= 1
+  @next_id - 1
+}
+
+fn Board.kind_of(self, id: Int) -> Kind? { @tiles.get(id)?.kind() }
+
+// Four different tiles can be merged if they're all of one kind, and aren't large.
+pub spec fn can_merge(tiles: Map<Int, Tile>, ids: [Int; 4]) -> Bool {
+  first = tiles.get(ids[0]) else return false
+  first.kind().scale != :large and every i in 0..4 {
+    tiles.get(ids[i])?.kind() == first.kind() and every j in 0..i { ids[j] != ids[i] }
+  }
+}
+
+// The pieces that are on the mat.
+pub fn Board.placed(self) -> List<Piece> {
+  @tiles.values().filter(tile => tile.is_placed).map(tile => tile.piece)
+}
+
+// The ids of the tiles that pass a test, oldest first.
+pub fn Board.ids_where(self, is_wanted: fn(Tile) -> Bool) -> List<Int> {
+  var ids = List<Int>()
+  for id, tile in @tiles {
+    if is_wanted(tile) { ids.push(id) }
+  }
+
+  ids.sorted()
+}
+
+pub fn Board.in_tray(self, kind: Kind) -> List<Int> {
+  @ids_where(tile => tile.kind() == kind and not tile.is_placed)
+}
