@@ -1,0 +1,82 @@
+// A silhouette to fill, with a solution that sets its par.
+import ./board { Board, Tile }
+import ./coverage { Coverage, cells_under, covers_exactly }
+import ./family { Family }
+import ./lattice { Cell, Lattice }
+import ./piece { Kind, Piece, larger }
+
+pub type Puzzle {
+  pub readonly lattice: Lattice,
+  pub readonly target: List<Cell>,
+  // A Board only changes by legal moves, so this is a game that was really played.
+  pub readonly solved: Board,
+}
+  claim covers_exactly(cells_under(@solved.placed()), @target)
+
+// Makes the puzzle whose silhouette is these pieces, by playing it: large pieces are dealt, split
+// as they're needed, and placed. It's none unless that wins and uses up every piece.
+pub fn Puzzle.solved_by(solution: [Piece]) -> Puzzle? {
+  lattice = (try solution.first()).lattice()
+  if solution.any(piece => piece.lattice() != lattice) { return none }
+
+  var board = Board(stock_for(solution))
+  for piece in solution {
+    id = try cut_out(edit board, piece.kind)
+    board.arrange(id, Tile { piece, is_placed: true })
+  }
+
+  var target = List<Cell>()
+  for cell in Set.of(cells_under(solution)) { target.push(cell) }
+  if not Coverage(cells_under(board.placed()), target).is_win() { return none }
+  Puzzle { lattice, target, solved: board }
+}
+
+// The large pieces that a solution is cut from. This rounds down, so none can be left over.
+fn stock_for(solution: [Piece]) -> List<Family> {
+  Family.all.flat_map(family => {
+    area = solution.filter(piece => piece.kind.family == family).sum(piece => piece.kind.area())
+    List.filled(area / Kind { family, scale: :large }.area(), family)
+  })
+}
+
+// Finds a piece of this kind in the tray, and splits a bigger one if there's none.
+fn cut_out(edit board: Board, kind: Kind) -> Int? {
+  if board.in_tray(kind).first() is some(id) { return id }
+  parent = try cut_out(edit board, Kind { ..kind, scale: try larger(kind.scale) })
+  (try board.split(parent))[0]
+}
+
+pub fn Puzzle.par(self) -> Int { @solved.splits }
+
+// The player is dealt the same large pieces that the par solution was.
+pub fn Puzzle.start(self) -> Board {
+  claim result.stock == @solved.stock and result.splits == 0
+
+  Board(@solved.stock)
+}
+
+pub fn Puzzle.coverage(self, board: Board) -> Coverage {
+  Coverage(cells_under(board.placed()), @target)
+}
+
+// The splits that a board has spent, if it wins.
+pub fn Puzzle.score(self, board: Board) -> Int? {
+  claim (result is not none) == covers_exactly(cells_under(board.placed()), @target)
+  claim if result is some(splits) { splits == board.splits }
+
+  if @coverage(board).is_win() { board.splits } else { none }
+}
+
+pub type Rating = over_par | par | under_par
+
+pub fn Puzzle.rate(self, splits: Int) -> Rating {
+  claim (result == :under_par) == (splits < @solved.splits)
+  claim (result == :par) == (splits == @solved.splits)
+
+  if splits < @par() { :under_par } else if splits == @par() { :par } else { :over_par }
+}
+
+// Nobody is ever asked for a score that can't be had.
+pub proof fn par_can_be_reached(puzzle: Puzzle) {
+  claim puzzle.score(puzzle.solved) == puzzle.par()
+}
