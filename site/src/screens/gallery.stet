@@ -1,0 +1,48 @@
+// The first screen, where a puzzle is chosen.
+import ../drawing/pictures { Dissection, Thumbnail }
+import ../rules/family { Family }
+import ../rules/levels { Level }
+import ../words
+
+pub view Gallery() at "/" {
+  <title>"Pieces Made of Themselves"</title>
+  <main class="gallery">
+    <header class="hero">
+      <div>
+        <h1>"Pieces Made of " <em>"Themselves"</em></h1>
+        <p>
+          "Every tile here splits into four smaller copies of itself. Fill each silhouette, and spend as few splits as you can on its fingers and corners."
+        </p>
+      </div>
+    </header>
+    for family in Family.all { <Chapter family={family}/> }
+    <section class="chapter">
+      <header>
+        <h2>"And then"</h2>
+        <p>"Two families at once, for a hand with tiny hands for fingers."</p>
+      </header>
+      <LevelCard level={:hand_of_hands}/>
+    </section>
+  </main>
+}
+
+view Chapter(family: Family) {
+  <section class="chapter">
+    <header>
+      <Dissection family={family}/>
+      <h2>"The {family.name}"</h2>
+      <p>{words.habit(family)}</p>
+    </header>
+    for level in Level.all if level.chapter == family { <LevelCard level={level}/> }
+  </section>
+}
+
+view LevelCard(level: Level) {
+  live puzzle = level.puzzle()
+
+  <div class="level">
+    <Thumbnail puzzle={@puzzle} pieces={[]}/>
+    <strong>{level.title}</strong>
+    <small>"Par {@puzzle.par()}"</small>
+  </div>
+}
