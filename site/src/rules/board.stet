@@ -110,6 +110,8 @@ pub spec fn can_merge(tiles: Map<Int, Tile>, ids: [Int; 4]) -> Bool {
   }
 }
 
+pub fn Board.tile(self, id: Int) -> Tile { @tiles.get(id) else panic("there's no such tile") }
+
 // The pieces that are on the mat.
 pub fn Board.placed(self) -> List<Piece> {
   @tiles.values().filter(tile => tile.is_placed).map(tile => tile.piece)

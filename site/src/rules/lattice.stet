@@ -39,6 +39,13 @@ pub fn Cell.moved(self, step: Point) -> Cell {
   Cell { x: @x + step.x * sixths, y: @y + step.y * sixths }
 }
 
+// The step that moves one cell onto another. There's none between triangles that point different
+// ways.
+pub fn Cell.step_to(self, other: Cell) -> Point? {
+  step = Point { x: (other.x - @x) / sixths, y: (other.y - @y) / sixths }
+  if @moved(step) == other { step } else { none }
+}
+
 pub fn Lattice.facings(self) -> List<Facing> {
   List.filled_by(@turns * 2, i => Facing { turns: i % @turns, is_flipped: i >= @turns })
 }

@@ -1,0 +1,60 @@
+// Choosing the three pieces that a fourth is merged with.
+import ../rules/board { Board, Tile }
+import ../rules/coverage { cells_under }
+import ../rules/lattice { Cell }
+import ../rules/piece { Kind, Piece, larger }
+
+pub data Merger { ids: [Int; 4], result: Tile }
+
+// If the piece and three neighbors already have the shape of a bigger one, they join where they
+// lie. Otherwise the result goes to the tray, and the partners come from there if they can, and
+// then from nearby on the mat.
+pub fn plan_merge(board: Board, id: Int) -> Merger? {
+  tile = try board.tiles.get(id)
+  kind = Kind { ..tile.kind(), scale: try larger(tile.kind().scale) }
+  if tile.is_placed and join_in_place(board, id, kind) is some(merger) { return merger }
+
+  others = board.ids_where(other => other.kind() == tile.kind()).filter(other => other != id)
+  [b, c, d, ..] = others.sorted_by(other => reluctance(board.tile(other), tile)) else return none
+  Merger { ids: [id, b, c, d], result: Tile { piece: Piece { ..tile.piece, kind } } }
+}
+
+fn reluctance(partner: Tile, chosen: Tile) -> (Bool, Int) {
+  gap = partner.piece.pivot().minus(chosen.piece.pivot())
+  (partner.is_placed, gap.x * gap.x + gap.y * gap.y)
+}
+
+// Boots and mittens can make a bigger one in more ways than the one that they're split by, so this
+// looks for the shape, and not for the cuts.
+fn join_in_place(board: Board, id: Int, kind: Kind) -> Merger? {
+  chosen = board.tile(id).piece
+  matching = board.ids_where(tile => tile.is_placed and tile.kind() == chosen.kind)
+  covered = cells_of(board, matching)
+  for whole in pieces_over(chosen.cells()[0], kind, covered) {
+    shape = Set.of(whole.cells())
+    inside = matching.filter(other => board.tile(other).piece.cells().all(cell => shape.has(cell)))
+    if inside is [a, b, c, d] and inside.has(id) and cells_of(board, inside) == shape {
+      return Merger { ids: [a, b, c, d], result: Tile { piece: whole, is_placed: true } }
+    }
+  }
+
+  none
+}
+
+fn cells_of(board: Board, ids: [Int]) -> Set<Cell> {
+  Set.of(cells_under(ids.map(id => board.tile(id).piece)))
+}
+
+// Every piece of this kind that covers the anchor, and stays within the region.
+fn pieces_over(anchor: Cell, kind: Kind, region: Set<Cell>) -> List<Piece> {
+  var found = List<Piece>()
+  for facing in kind.family.lattice.facings() {
+    cells = Piece { kind, facing }.cells()
+    for own in cells {
+      at = own.step_to(anchor) else continue
+      if cells.all(cell => region.has(cell.moved(at))) { found.push(Piece { kind, facing, at }) }
+    }
+  }
+
+  found
+}
