@@ -1,0 +1,196 @@
+// A puzzle being played: its board, the piece that's selected, and what can be undone.
+import extra/undo
+import ../rules/board { Board, Tile }
+import ../rules/lattice { Cell, Point }
+import ../rules/mat { Mat }
+import ../rules/piece { Kind, Piece }
+import ../rules/puzzle { Puzzle }
+import ./merging { plan_merge }
+
+pub type Command =
+  | turn
+  | turn_back
+  | flip
+  | split
+  | merge
+  | place
+  | put_back
+  | left
+  | right
+  | up
+  | down
+  | select_next
+  | deselect
+  | undo
+  | redo
+  | start_over
+
+// The latest thing that happened, for the page to describe.
+pub type Outcome =
+  | quiet
+  | turned
+  | placed
+  | put_back
+  | split(into: Kind)
+  | merged(into: Kind, lifted: Int)
+  | refused(Refusal)
+
+pub type Refusal = nothing_selected | too_small | too_large | too_few(count: Int) | nothing_to_do
+
+pub type Game {
+  pub readonly puzzle: Puzzle,
+  pub readonly mat: Mat,
+  pub readonly board: Board,
+  pub readonly selected: Int? = none,
+  pub readonly outcome: Outcome = :quiet,
+  history: undo.History<Board> = undo.History<Board>.new(),
+}
+
+pub fn Game.new(puzzle: Puzzle) -> Game {
+  Game { puzzle, mat: Mat.around(puzzle.lattice, puzzle.target), board: puzzle.start() }
+}
+
+pub fn Game.selected_tile(self) -> Tile? { @board.tiles.get(try @selected) }
+
+pub fn Game.score(self) -> Int? { @puzzle.score(@board) }
+
+// The placed tiles from the bottom up. Small ones lie on top, so that none can be buried.
+pub fn Game.layers(self) -> List<Int> {
+  @board.ids_where(tile => tile.is_placed).sorted_by(id => -@board.tile(id).kind().area())
+}
+
+// The tile that shows on one of the tray's piles.
+pub fn Game.top_of(self, kind: Kind) -> Int? {
+  pile = @board.in_tray(kind)
+  if @selected is some(id) and pile.has(id) { id } else { pile.first() }
+}
+
+// The target's cells that would be bare if this tile were lifted.
+pub fn Game.room_for(self, id: Int) -> Set<Cell> {
+  var without = copy @board
+  without.arrange(id, Tile { piece: @board.tile(id).piece })
+  Set.of(@puzzle.coverage(without).bare)
+}
+
+pub fn Game.select(edit self, id: Int?) {
+  @selected = id
+  @outcome = :quiet
+}
+
+// Why a command can't be run now, if it can't.
+pub fn Game.refusal(self, command: Command) -> Refusal? {
+  is_possible = match command {
+    :undo => @history.can_undo()
+    :redo => @history.can_redo()
+    :start_over => @board != @puzzle.start()
+    :select_next | :deselect => true
+    else => return @refusal_for_tile(command)
+  }
+
+  if is_possible { none } else { :nothing_to_do }
+}
+
+fn Game.refusal_for_tile(self, command: Command) -> Refusal? {
+  kind = @selected_tile()?.kind() else return :nothing_selected
+  matching = @board.tiles.count((_, tile) => tile.kind() == kind)
+  match command {
+    :split if kind.scale == :small => :too_small
+    :merge if kind.scale == :large => :too_large
+    :merge if matching < 4 => :too_few(matching)
+    else => none
+  }
+}
+
+pub fn Game.run(edit self, command: Command) {
+  if @refusal(command) is some(why) {
+    @outcome = :refused(why)
+    return
+  }
+
+  @outcome = :quiet
+  match command {
+    :undo => @history.undo(edit @board)
+    :redo => @history.redo(edit @board)
+    :start_over => @history.record(replace(edit @board, @puzzle.start()))
+    :select_next => @select_next()
+    :deselect => @selected = none
+    else => if @selected is some(id) { @run_on_tile(id, command) }
+  }
+
+  if @selected_tile() is none or command == :start_over { @selected = none }
+}
+
+fn Game.select_next(edit self) {
+  ids = @board.ids_where(_ => true)
+  after = @selected else -1
+  @selected = ids.first_where(id => id > after) else ids[0]
+}
+
+fn Game.run_on_tile(edit self, id: Int, command: Command) {
+  tile = @board.tile(id)
+  match command {
+    :turn => @reface(id, tile.piece.turned(1))
+    :turn_back => @reface(id, tile.piece.turned(-1))
+    :flip => @reface(id, tile.piece.flipped())
+    :split => @split(id)
+    :merge => @merge(id)
+    :put_back => @put_back(id, tile.piece)
+    _ if tile.is_placed => {
+      moved = tile.piece.moved(step_for(command, tile.piece))
+      if @mat.holds(moved) { @lay(id, moved) }
+    }
+    else => @lay(id, tile.piece.centered_on(@mat.lattice.point_near(@mat.center)))
+  }
+}
+
+// Columns lean on the triangular lattice, so going straight up or down takes a zigzag.
+fn step_for(command: Command, piece: Piece) -> Point {
+  zigzag = if piece.lattice() == :triangular { 1 } else { 0 }
+  odd = piece.at.y.floor_mod(2)
+  match command {
+    :left => Point { x: -1 }
+    :right => Point { x: 1 }
+    :up => Point { x: zigzag * (1 - odd), y: -1 }
+    :down => Point { x: -zigzag * odd, y: 1 }
+    else => Point {}
+  }
+}
+
+// Puts a tile on the mat, or in the tray if that place is off the mat.
+pub fn Game.lay(edit self, id: Int, piece: Piece) {
+  if not @mat.holds(piece) { return @put_back(id, piece) }
+  @arrange(id, Tile { piece, is_placed: true }, :placed)
+}
+
+fn Game.put_back(edit self, id: Int, piece: Piece) { @arrange(id, Tile { piece }, :put_back) }
+
+fn Game.reface(edit self, id: Int, piece: Piece) {
+  @arrange(id, Tile { ..@board.tile(id), piece }, :turned)
+}
+
+fn Game.arrange(edit self, id: Int, place: Tile, outcome: Outcome) {
+  @history.change(edit @board, board => board.arrange(id, place))
+  @outcome = outcome
+}
+
+fn Game.split(edit self, id: Int) {
+  @history.record(@board)
+  ids = @board.split(id) else panic("a split that wasn't refused")
+
+  // A piece that hangs over the edge may have quarters that would be out of reach.
+  for part in ids {
+    piece = @board.tile(part).piece
+    if not @mat.holds(piece) { @board.arrange(part, Tile { piece }) }
+  }
+
+  @selected = ids[0]
+  @outcome = :split(@board.tile(ids[0]).kind())
+}
+
+fn Game.merge(edit self, id: Int) {
+  merger = plan_merge(@board, id) else panic("a merge that wasn't refused")
+  on_mat = merger.ids.count(part => @board.tile(part).is_placed)
+  @history.record(@board)
+  @selected = @board.merge(merger.ids, merger.result)
+  @outcome = :merged(merger.result.kind(), if merger.result.is_placed { 0 } else { on_mat })
+}

@@ -1,0 +1,50 @@
+import ../rules/levels { Level }
+import ./helpers { pieces }
+
+fn play(level: Level, commands: [Command]) -> Game {
+  var game = Game(level.puzzle())
+  for command in commands { game.run(command) }
+  game
+}
+
+test "a refused command says why, and changes nothing" {
+  expect play(:duck, [:split]).outcome == :refused(:nothing_selected)
+  expect play(:duck, [:select_next, :merge]).outcome == :refused(:too_large)
+  smallest = play(:duck, [:select_next, :split, :split, :split])
+  expect smallest.outcome == :refused(:too_small) and smallest.board.splits == 2
+  three = play(:duck, [:select_next, :split, :split, :deselect, :select_next, :select_next, :merge])
+  expect three.outcome == :refused(:too_few(3))
+}
+
+test "undo, redo and starting over are each one step" {
+  expect play(:duck, [:select_next, :split, :split, :undo]).board.splits == 1
+  expect play(:duck, [:select_next, :split, :split, :undo, :redo]).board.splits == 2
+  expect play(:duck, [:select_next, :split, :split, :start_over]).board.splits == 0
+  expect play(:duck, [:select_next, :split, :split, :start_over, :undo]).board.splits == 2
+  expect play(:duck, [:select_next, :split, :merge, :undo]).board.splits == 1
+}
+
+test "the arrows go straight down the triangular lattice, and back" {
+  start = play(:star, [:select_next, :place]).board.placed()[0]
+  expect play(:star, [:select_next, :place, :down, :down]).board.placed()
+    == [start.moved(Point { x: -1, y: 2 })]
+  expect play(:star, [:select_next, :place, :down, :up]).board.placed() == [start]
+}
+
+test "the quarters of a piece that hangs off the mat go to the tray" {
+  var game = play(:duck, [:select_next])
+  game.lay(0, pieces("chair L0@-5,0")[0])
+  game.run(:split)
+  expect game.board.placed().map(piece => piece.pivot().x).sorted() == [-1, 1]
+  expect game.board.tiles.size == 5
+}
+
+test "no run of commands loses a piece or any area" (commands: List<Command>) {
+  var game = play(each(Level.duck, Level.swan), [:select_next, :split])
+  for command in commands {
+    game.run(command)
+    expect game.board.tiles.values().sum(tile => tile.piece.cells().size) == game.puzzle.target.size
+    expect game.board.placed().all(piece => game.mat.holds(piece))
+    expect game.selected is none or game.selected_tile() is not none
+  }
+}
