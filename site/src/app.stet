@@ -1,5 +1,6 @@
 // Each screen has its own address.
 import ./screens/gallery
+import ./screens/level
 
 view NotFound() at else {
   <title>"No such puzzle"</title>

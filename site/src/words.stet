@@ -1,5 +1,7 @@
 // What the page says about the game.
+import ./play/game { Game, Refusal }
 import ./rules/family { Family }
+import ./rules/piece { Kind }
 
 pub fn habit(family: Family) -> Str {
   match family {
@@ -9,5 +11,47 @@ pub fn habit(family: Family) -> Str {
     :mitten => "A little hand that's nearly a block. Its thumb always needs something to hold."
     :sphinx =>
       "The riddler. Three of its four children come out mirrored, and it fits almost nowhere."
+  }
+}
+
+// Such as "3 medium chairs".
+pub fn counted(count: Int, kind: Kind) -> Text {
+  "{count} {kind.scale.name} {if count == 1 { kind.family.name } else { kind.family.plural }}"
+}
+
+// A sentence about what has just happened, or else about what to do next.
+pub fn coach(game: Game) -> Text {
+  match game.outcome {
+    :refused(why) => refusal(why)
+    :split(kind) => "Split into {counted(4, kind)}."
+    :merged(kind, 0) => "Merged into {counted(1, kind)}. You get a split back."
+    :merged(kind, lifted) =>
+      "Merged into {counted(1, kind)} in the tray, using {lifted} from the mat."
+    else => advice(game)
+  }
+}
+
+fn refusal(why: Refusal) -> Text {
+  match why {
+    :nothing_selected => "Choose a piece first."
+    :too_small => "A small piece is as small as they get."
+    :too_large => "A large piece is as large as they get."
+    :too_few(count) => "A merge takes four matching pieces, and you have {count}."
+    :nothing_to_do => "There's nothing to change."
+  }
+}
+
+fn advice(game: Game) -> Text {
+  coverage = game.puzzle.coverage(game.board)
+  if coverage.is_win() { return "Every cell is covered exactly once." }
+  if not coverage.faults.is_empty() {
+    cells = coverage.faults.size.with_noun("striped cell is", "striped cells are")
+    return "{cells} covered twice, or outside the silhouette."
+  }
+
+  match game.selected_tile()?.is_placed {
+    some(true) => "That fits."
+    some(false) => "Drag it onto the mat, or tap where it should go. Tap it again to turn it."
+    none => "Drag pieces from the tray to fill the dark shape. Split one only when it won't fit."
   }
 }

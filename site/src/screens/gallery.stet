@@ -40,9 +40,9 @@ view Chapter(family: Family) {
 view LevelCard(level: Level) {
   live puzzle = level.puzzle()
 
-  <div class="level">
+  <a class="level" href="/play/{level.name}">
     <Thumbnail puzzle={@puzzle} pieces={[]}/>
     <strong>{level.title}</strong>
     <small>"Par {@puzzle.par()}"</small>
-  </div>
+  </a>
 }

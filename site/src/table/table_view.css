@@ -1,0 +1,34 @@
+/* The mat is as large a square as the window has room for. */
+.table {
+  --side: 21rem;
+  display: grid;
+  grid-template-columns: minmax(0, calc(100dvh - 5.75rem)) var(--side);
+  grid-template-rows: auto 1fr;
+  gap: 0.6rem 1.75rem;
+  justify-content: center;
+  align-items: start;
+  min-height: 100dvh;
+  padding: 0.75rem 1.25rem 1rem;
+  overflow: clip;
+}
+
+header { grid-column: 1 / -1; display: flex; align-items: center; gap: 0.1rem; z-index: 1 }
+h1 { flex: 1; margin: 0 0.5rem; font-size: 1.8rem; line-height: 1 }
+aside { display: flex; flex-direction: column; gap: 1rem; z-index: 1 }
+.coach { min-height: 3em; margin: 0; line-height: 1.45 }
+
+@media (max-width: 60rem), (max-height: 34rem) {
+  header :global(:is(a, button)) { padding-inline: 0.55rem }
+  header :global(span) { position: absolute; width: 1px; overflow: hidden; clip-path: inset(50%) }
+}
+
+@media (max-width: 46rem) and (orientation: portrait), (max-height: 34rem) {
+  .table { --side: 19rem; gap: 0.4rem 1rem; padding: 0.3rem 0.6rem 0.6rem }
+  h1 { margin: 0 0.2rem; font-size: 1.25rem }
+  aside { gap: 0.5rem }
+  .coach { font-size: 0.9rem }
+}
+
+@media (max-width: 46rem) and (orientation: portrait) {
+  .table { grid-template-columns: minmax(0, max(18rem, 100dvh - 17rem)); grid-template-rows: auto auto 1fr }
+}
