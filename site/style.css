@@ -10,10 +10,12 @@
   --paper: light-dark(#f7f1e5, #151a19);
   --panel: light-dark(#fffdf8, #202725);
   --mat: light-dark(#2b7a6f, #22625a);
+  --border: light-dark(#d9cfba, #39423f);
   --ink: #0c2527;
   --gold: #ffd45e;
 }
 
+h2 { font-family: var(--font-heading) }
 body { background: var(--paper) }
 
 /* A piece's color tells its family, and gets lighter each time that it's split. */

@@ -50,7 +50,7 @@ fn advice(game: Game) -> Text {
   }
 
   match game.selected_tile()?.is_placed {
-    some(true) => "That fits."
+    some(true) => "That fits. Tap it to turn it, or drag it off the mat to put it back."
     some(false) => "Drag it onto the mat, or tap where it should go. Tap it again to turn it."
     none => "Drag pieces from the tray to fill the dark shape. Split one only when it won't fit."
   }

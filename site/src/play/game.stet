@@ -5,6 +5,7 @@ import ../rules/lattice { Cell, Point }
 import ../rules/mat { Mat }
 import ../rules/piece { Kind, Piece }
 import ../rules/puzzle { Puzzle }
+import ./grip { Grip }
 import ./merging { plan_merge }
 
 pub type Command =
@@ -43,6 +44,7 @@ pub type Game {
   pub readonly board: Board,
   pub readonly selected: Int? = none,
   pub readonly outcome: Outcome = :quiet,
+  pub grip: Grip? = none,
   history: undo.History<Board> = undo.History<Board>.new(),
 }
 
@@ -67,9 +69,12 @@ pub fn Game.top_of(self, kind: Kind) -> Int? {
 
 // The target's cells that would be bare if this tile were lifted.
 pub fn Game.room_for(self, id: Int) -> Set<Cell> {
-  var without = copy @board
-  without.arrange(id, Tile { piece: @board.tile(id).piece })
-  Set.of(@puzzle.coverage(without).bare)
+  Set.of(@puzzle.coverage(lifted(@board, id)).bare)
+}
+
+pub fn lifted(take board: Board, id: Int) -> Board {
+  board.arrange(id, Tile { piece: board.tile(id).piece })
+  board
 }
 
 pub fn Game.select(edit self, id: Int?) {
@@ -102,6 +107,19 @@ fn Game.refusal_for_tile(self, command: Command) -> Refusal? {
 }
 
 pub fn Game.run(edit self, command: Command) {
+  // A piece in the air can be turned, flipped or let go, and nothing else can change under it.
+  if edit @grip is some(held) and held.is_dragging and command != :deselect {
+    match command {
+      :turn => held.piece = held.piece.turned(1)
+      :turn_back => held.piece = held.piece.turned(-1)
+      :flip => held.piece = held.piece.flipped()
+      else => {}
+    }
+
+    return
+  }
+
+  @grip = none
   if @refusal(command) is some(why) {
     @outcome = :refused(why)
     return

@@ -13,3 +13,9 @@
 .selection { pointer-events: none }
 .selection :global(.face) { fill: none; stroke: white; stroke-width: 4px; vector-effect: non-scaling-stroke }
 .selection :global(.seams) { opacity: 0.35 }
+
+.placed { cursor: grab }
+.dragging { z-index: 2; cursor: grabbing }
+.held { opacity: 0.82; pointer-events: none }
+.shadow { fill: #ffffff14; stroke: #ffffff70; stroke-width: 0.06; stroke-dasharray: 0.2 0.15 }
+.shadow.fits { fill: #b9ffd9a0; stroke: white; stroke-width: 0.1; stroke-dasharray: none }

@@ -37,7 +37,7 @@ test "a move that can't be made is explained" {
 test "the keys place a piece, and the cells that stick out are striped" {
   tab = open_tab("/play/duck")
   press_keys(tab, "n p down down left")
-  expect figures(tab) == ["0", "3", "48"] and coach(tab) == "That fits."
+  expect figures(tab) == ["0", "3", "48"] and coach(tab).starts_with("That fits.")
   press_keys(tab, "left")
   expect coach(tab) == "8 striped cells are covered twice, or outside the silhouette."
   expect area_of(tab.attribute(css(".faults"), "d") else "", :square) == 8

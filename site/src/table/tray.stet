@@ -2,9 +2,11 @@
 import ../drawing/moving { MovingPiece }
 import ../drawing/pictures { frame }
 import ../play/game { Game }
+import ../play/grip
 import ../rules/family { Family }
 import ../rules/piece { Kind, Piece, Scale }
 import ../words
+import ./pointing
 
 pub view Tray(edit game: Game) {
   live families = Family.all.filter(family => @game.board.stock.has(family))
@@ -26,7 +28,12 @@ view Pile(edit game: Game, kind: Kind) {
     class.bare={@top is none}
     aria-label={words.counted(@count, kind)}
     aria-pressed={@top is not none and @top == @game.selected}
-    on.click={@game.select(@top)}
+    on.pointerdown={pointing.press_pile(edit @game, kind, event)}
+    on.pointermove={pointing.move(edit @game, event)}
+    on.pointerup={grip.release(edit @game, event.id)}
+    on.pointercancel={grip.cancel(edit @game, event.id)}
+    // A click with no count comes from the keyboard.
+    on.click={if event.click_count == 0 { @game.select(@top) }}
   >
     <PileTop piece={@piece}/>
     <span><span class="size">"{kind.scale.name} "</span><b>"×{@count}"</b></span>

@@ -1,0 +1,85 @@
+// A pointer's hold on a piece. The board doesn't change until it lets go, so a drag that's
+// interrupted has nothing to take back.
+import ../rules/lattice { Spot }
+import ../rules/piece { Kind, Piece }
+import ./game { Game }
+import ./landing { landing }
+
+// `slack` is how far it may wander during a tap, or miss a piece by.
+pub data Pointer { id: Int, spot: Spot, slack: F64 }
+
+pub data Grip {
+  tile: Int,
+  piece: Piece,
+  pointer: Pointer,
+  // From the pointer to the piece's pivot.
+  offset: Spot,
+  was_selected: Bool,
+  is_dragging: Bool = false,
+}
+
+pub fn Grip.pivot(self) -> Spot { @pointer.spot.plus(@offset) }
+
+// A press takes the piece that's under it. If one is selected in the tray, a press on the bare mat
+// brings that one instead.
+pub fn press_mat(edit game: Game, pointer: Pointer) {
+  if game.grip is not none { return }
+  under = game.layers().last_where(id => game.board.tile(id).piece.contains(pointer.spot))
+  if under is none and game.selected is some(id) and not game.board.tile(id).is_placed {
+    take_hold(edit game, id, pointer, pointer.spot, is_dragging: true)
+  } else if (under else tile_beside(game, pointer)) is some(id) {
+    take_hold(edit game, id, pointer, game.mat.lattice.spot(game.board.tile(id).piece.pivot()))
+  } else {
+    game.select(none)
+  }
+}
+
+fn tile_beside(game: Game, pointer: Pointer) -> Int? {
+  game.layers().last_where(id => {
+    centers = game.board.tile(id).piece.cells().map(cell => game.mat.lattice.center(cell))
+    centers.any(center => center.distance_to(pointer.spot) < 0.4 + pointer.slack)
+  })
+}
+
+// `lift` holds the piece above a finger, which would otherwise hide it.
+pub fn press_pile(edit game: Game, kind: Kind, pointer: Pointer, lift: F64) {
+  if game.grip is not none { return }
+  id = game.top_of(kind) else return
+  take_hold(edit game, id, pointer, pointer.spot.minus(Spot { y: lift }))
+}
+
+fn take_hold(edit game: Game, tile: Int, pointer: Pointer, pivot: Spot, is_dragging: Bool = false) {
+  was_selected = game.selected == tile
+  game.select(tile)
+  game.grip = Grip {
+    tile,
+    piece: game.board.tile(tile).piece,
+    pointer,
+    offset: pivot.minus(pointer.spot),
+    was_selected,
+    is_dragging,
+  }
+}
+
+pub fn move(edit game: Game, pointer: Pointer) {
+  if edit game.grip is some(held) and held.pointer.id == pointer.id {
+    if pointer.spot.distance_to(held.pointer.spot) > pointer.slack { held.is_dragging = true }
+    if held.is_dragging { held.pointer = pointer }
+  }
+}
+
+// Drops the piece that's being dragged. A tap on a piece that was already selected turns it.
+pub fn release(edit game: Game, pointer_id: Int) {
+  held = let_go(edit game, pointer_id) else return
+  if held.is_dragging {
+    game.lay(held.tile, landing(held.piece, held.pivot(), game.room_for(held.tile)))
+  } else if held.was_selected {
+    game.run(:turn)
+  }
+}
+
+pub fn cancel(edit game: Game, pointer_id: Int) { _ = let_go(edit game, pointer_id) }
+
+fn let_go(edit game: Game, pointer_id: Int) -> Grip? {
+  if game.grip?.pointer.id == pointer_id { game.grip.take() } else { none }
+}

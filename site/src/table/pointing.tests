@@ -1,0 +1,86 @@
+import test_tabs { BrowserTab, css, open_tab, wait }
+import ./helpers { carry, coach, figures, piles, press_keys }
+
+with test_tabs
+
+const mat = css("#mat")
+
+// The duck's body has room for a large chair whose inner corner is at 6, 8.
+fn duck_with_body() -> BrowserTab {
+  tab = open_tab("/play/duck")
+  carry(tab, "2 large chairs", 5.3, 8.4)
+  expect tab.count(css(".shadow.fits")) == 1
+  tab.pointer_up()
+  tab
+}
+
+test "a piece that's dropped near its place slides in, and is drawn there" {
+  tab = duck_with_body()
+  expect figures(tab) == ["0", "3", "48"] and piles(tab) == "×1 ×0 ×0"
+  tab.set_reduced_motion(true)
+  wait(1s)
+  duck = tab.bounding_box(css(".silhouette"))
+  body = tab.bounding_box(css(".placed .face"))
+  cell = duck.width / 14.0
+  expect [body.x - duck.x, body.y - duck.y, body.width].map(length => (length / cell).round())
+    == [2.0, 4.0, 8.0]
+}
+
+test "a tap selects a piece, another turns it, and a drag off the mat puts it back" {
+  tab = duck_with_body()
+  tab.press("escape")
+  for bare in ["48", "56"] {
+    tab.point_at(mat, 3.0, 5.0)
+    tab.pointer_down()
+    tab.pointer_up()
+    expect figures(tab)[2] == bare
+  }
+
+  tab.pointer_down()
+  tab.point_at(mat, 17.0, 5.0)
+  tab.pointer_up()
+  expect figures(tab)[2] == "96" and piles(tab) == "×2 ×0 ×0"
+}
+
+test "a tap on a pile and a tap on the mat place a piece" {
+  tab = open_tab("/play/duck")
+  tab.tap("2 large chairs")
+  tab.finger_down(mat, 6.0, 8.0)
+  tab.finger_up()
+  expect figures(tab)[2] == "48"
+}
+
+test "a piece on top of another covers nothing more" {
+  tab = duck_with_body()
+  carry(tab, "1 large chair", 6.0, 8.0)
+  tab.pointer_up()
+  expect figures(tab)[2] == "48" and coach(tab).starts_with("48 striped cells")
+}
+
+test "a piece in the air can be turned, but not split or undone, and Escape lets go" {
+  tab = duck_with_body()
+  tab.pointer_down()
+  tab.point_at(mat, 5.6, 8.4)
+  press_keys(tab, "s ctrl+z r")
+  tab.pointer_up()
+  expect figures(tab) == ["0", "3", "56"]
+  carry(tab, "1 large chair", 8.0, 8.0)
+  tab.press("escape")
+  tab.pointer_up()
+  expect figures(tab) == ["0", "3", "56"] and piles(tab) == "×1 ×0 ×0"
+}
+
+test "a second finger doesn't take over a drag, and an interrupted drag changes nothing" {
+  tab = duck_with_body()
+  tab.finger_down(mat, 3.0, 9.0)
+  tab.finger_move(mat, 9.0, 5.0)
+  tab.finger_down(mat, 12.0, 12.0, finger: 2)
+  tab.finger_up(finger: 2)
+  expect tab.count(css(".held")) == 1
+  tab.cancel_touch()
+  expect tab.count(css(".held")) == 0 and figures(tab)[2] == "48"
+  tab.finger_down(mat, 3.0, 9.0)
+  tab.finger_move(mat, 1.0, 9.0)
+  tab.finger_up()
+  expect figures(tab)[2] == "64"
+}
