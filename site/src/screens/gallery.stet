@@ -5,6 +5,8 @@ import ../rules/levels { Level }
 import ../words
 
 pub view Gallery() at "/" {
+  live cover = Level.hand_of_hands.puzzle()
+
   <title>"Pieces Made of Themselves"</title>
   <main class="gallery">
     <header class="hero">
@@ -13,7 +15,9 @@ pub view Gallery() at "/" {
         <p>
           "Every tile here splits into four smaller copies of itself. Fill each silhouette, and spend as few splits as you can on its fingers and corners."
         </p>
+        <a class="button primary" href="/play/duck">"Start with the duck"</a>
       </div>
+      <Thumbnail puzzle={@cover} pieces={@cover.solved.placed()}/>
     </header>
     for family in Family.all { <Chapter family={family}/> }
     <section class="chapter">

@@ -9,8 +9,10 @@ import ./commands { CommandButton, PieceTools }
 import ./mat_view { MatView }
 import ./score { AreaBar, Score }
 import ./tray { Tray }
+import ./win_card { WinCard }
 
-pub view TableView(title: Str, puzzle: Puzzle) {
+// `children` is what the player is offered after a win.
+pub view TableView(title: Str, puzzle: Puzzle, can_be_beaten: Bool, children: view()) {
   var game = Game(puzzle)
   var listener = shortcuts.Listener()
 
@@ -30,7 +32,11 @@ pub view TableView(title: Str, puzzle: Puzzle) {
     <aside>
       <Score puzzle={puzzle} board={@game.board}/>
       <AreaBar board={@game.board}/>
-      <Tray game={edit @game}/>
+      if @game.score() is some(splits) {
+        <WinCard puzzle={puzzle} splits={splits} can_be_beaten={can_be_beaten}>children()</WinCard>
+      } else {
+        <Tray game={edit @game}/>
+      }
       <PieceTools game={edit @game}/>
       <p class="coach" role="status">{words.coach(@game)}</p>
     </aside>
