@@ -21,6 +21,11 @@ pub type Board {
   claim @tiles.values().sum(tile_area) == @stock.sum(large_area)
   // So is the number of small pieces that everything could be cut into.
   claim @tiles.values().sum(tile_parts) == 16 * @stock.size
+  // That's true of each family too, so no piece ever turns into another family's.
+  claim every family: Family {
+    @tiles.values().sum(tile => parts_of(family, tile))
+      == 16 * @stock.count(dealt => dealt == family)
+  }
   // The score depends only on the pieces that there are, and not on the moves that led to them.
   claim @tiles.size == @stock.size + 3 * @splits
   claim every id, _ in @tiles { id < @next_id }
@@ -29,9 +34,14 @@ fn tile_area(tile: Tile) -> Int { tile.kind().area() }
 fn tile_parts(tile: Tile) -> Int { tile.kind().scale.parts }
 fn large_area(family: Family) -> Int { 16 * family.cell_count }
 
+spec fn parts_of(family: Family, tile: Tile) -> Int {
+  if tile.piece.kind.family == family { tile.piece.kind.scale.parts } else { 0 }
+}
+
 // One large piece of each of these families, all in the tray.
 pub fn Board.new(stock: [Family]) -> Board {
   claim result.stock == stock and result.splits == 0
+  claim every _, tile in result.tiles { tile.piece.kind.scale == :large and not tile.is_placed }
 
   var board = Board {}
   for family in stock { board.deal(family) }
@@ -53,8 +63,21 @@ pub proof fn score_is_never_negative(board: Board) { claim board.splits >= 0 }
 pub fn Board.arrange(edit self, id: Int, place: Tile) {
   claim @area() == old @area() and @splits == old @splits and @stock == old @stock
 
+  // That tile lies where it was asked to, and no other comes, goes or shifts.
+  claim @tiles.has(id) == old @tiles.has(id)
+  claim if old @tiles.get(id) is some(tile) { lies_as(@tiles[id], tile.piece.kind, place) }
+  claim every other: Int { other == id or @tiles.get(other) == old @tiles.get(other) }
+
   kind = @tiles.get(id)?.kind() else return
   @tiles[id] = place.with_kind(kind)
+}
+
+// The tile is of this kind, and has the position and facing of `place`, on the mat or off it.
+pub spec fn lies_as(tile: Tile, kind: Kind, place: Tile) -> Bool {
+  tile.piece.kind == kind
+    and tile.piece.at == place.piece.at
+    and tile.piece.facing == place.piece.facing
+    and tile.is_placed == place.is_placed
 }
 
 // Cuts a tile into four where it lies, and returns their ids.
@@ -63,6 +86,22 @@ pub fn Board.split(edit self, id: Int) -> [Int; 4]? {
   claim (result is not none) == (old @tiles.get(id) is some(tile) and tile.kind().scale != :small)
   claim if result is none { identical(self, old self) } else { @splits == old @splits + 1 }
   claim every other, tile in old @tiles { other == id or @tiles.get(other) == tile }
+
+  // The tile goes, and the board gains its four quarters and nothing else.
+  claim if result is some(ids) {
+    whole = (old @tiles)[id]
+    whole.piece.quarters() is some(quarters) and every i in 0..4 {
+      not old @tiles.has(ids[i])
+        and @tiles.get(ids[i]) == Tile { piece: quarters[i], is_placed: whole.is_placed }
+        and every j in 0..i { ids[j] != ids[i] }
+    }
+  }
+
+  claim if result is some(ids) {
+    every other: Int {
+      @tiles.has(other) == (ids.has(other) or (other != id and old @tiles.has(other)))
+    }
+  }
 
   Tile { piece, is_placed } = copy (try @tiles.get(id))
   [a, b, c, d] = try piece.quarters()
@@ -83,6 +122,22 @@ pub fn Board.merge(edit self, ids: [Int; 4], place: Tile) -> Int? {
   claim (result is not none) == can_merge(old @tiles, ids)
   claim if result is none { identical(self, old self) } else { @splits == old @splits - 1 }
   claim every other, tile in old @tiles { ids.has(other) or @tiles.get(other) == tile }
+
+  // The four go, and the board gains one of the next size and nothing else.
+  claim if result is some(id) {
+    part = (old @tiles)[ids[0]].piece.kind
+    whole = @tiles[id].piece.kind
+    not old @tiles.has(id)
+      and whole.family == part.family
+      and whole.scale.side == 2 * part.scale.side
+      and lies_as(@tiles[id], whole, place)
+  }
+
+  claim if result is some(id) {
+    every other: Int {
+      @tiles.has(other) == (other == id or (old @tiles.has(other) and not ids.has(other)))
+    }
+  }
 
   [a, b, c, d] = ids
   if a == b or a == c or a == d or b == c or b == d or c == d { return none }

@@ -39,3 +39,12 @@ test "a placed piece splits where it lies" {
   expect board.placed().size == 4
   expect Set.of(board.placed().flat_map(part => part.cells())) == Set.of(boot.cells())
 }
+
+test "a move shifts just the one tile, which stays the kind that it was" {
+  var board = Board([:chair, :boot])
+  at = Point { x: 5, y: 1 }
+  board.arrange(1, Tile { piece: anywhere.piece.moved(at), is_placed: true })
+  board.arrange(7, anywhere)
+  expect board.placed() == [Piece { kind: Kind { family: :boot, scale: :large }, at }]
+  expect scales(board) == ["large boot", "large chair"]
+}

@@ -45,7 +45,9 @@ pub fn Piece.quarters(self) -> [Piece; 4]? {
   claim (result is none) == (@kind.scale == :small)
   claim if result is some(parts) {
     every part in parts {
-      part.kind.family == @kind.family and larger(part.kind.scale) == @kind.scale
+      part.kind.family == @kind.family
+        and larger(part.kind.scale) == @kind.scale
+        and 2 * part.kind.scale.side == @kind.scale.side
     }
   }
 
