@@ -1,5 +1,7 @@
 // The pieces that a player owns, and the only ways to change them.
+import ./coverage { cells_under }
 import ./family { Family }
+import ./lattice { Cell }
 import ./piece { Kind, Piece, larger }
 
 // A tile that isn't placed is in the tray, where its position means nothing.
@@ -169,7 +171,26 @@ pub fn Board.tile(self, id: Int) -> Tile { @tiles.get(id) else panic("there's no
 
 // The pieces that are on the mat.
 pub fn Board.placed(self) -> List<Piece> {
+  // Each is listed once for every tile that lies just so, and nothing from the tray is.
+  claim every piece: Piece {
+    result.count(other => other == piece)
+      == @tiles.values().count(tile => tile.is_placed and tile.piece == piece)
+  }
+
   @tiles.values().filter(tile => tile.is_placed).map(tile => tile.piece)
+}
+
+// How many layers of tiles lie on a cell of the mat.
+pub spec fn Board.layers_on(self, cell: Cell) -> Int {
+  @tiles.values()
+    .sum(tile => if tile.is_placed { tile.piece.cells().count(own => own == cell) } else { 0 })
+}
+
+// Every cell under the pieces on the mat, as many times as it's covered.
+pub fn Board.covered(self) -> List<Cell> {
+  claim every cell: Cell { result.count(other => other == cell) == @layers_on(cell) }
+
+  cells_under(@placed())
 }
 
 // The ids of the tiles that pass a test, oldest first.

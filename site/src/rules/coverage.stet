@@ -12,7 +12,14 @@ pub data Coverage {
 pub fn Coverage.is_win(self) -> Bool { @bare.is_empty() and @faults.is_empty() }
 
 // Every cell of every piece, as many times as it's covered.
-pub fn cells_under(pieces: [Piece]) -> List<Cell> { pieces.flat_map(piece => piece.cells()) }
+pub fn cells_under(pieces: [Piece]) -> List<Cell> {
+  claim every cell: Cell {
+    result.count(other => other == cell)
+      == pieces.sum(piece => piece.cells().count(own => own == cell))
+  }
+
+  pieces.flat_map(piece => piece.cells())
+}
 
 // The rule for a win: every target cell is covered exactly once, and nothing else is covered.
 pub spec fn covers_exactly(covered: [Cell], target: [Cell]) -> Bool {
@@ -22,6 +29,13 @@ pub spec fn covers_exactly(covered: [Cell], target: [Cell]) -> Bool {
 
 pub fn Coverage.new(covered: [Cell], target: [Cell]) -> Coverage {
   claim result.is_win() == covers_exactly(covered, target)
+  claim every cell: Cell {
+    result.bare.has(cell) == (target.has(cell) and not covered.has(cell))
+  }
+
+  claim every cell: Cell {
+    result.faults.has(cell) == (covered.count(other => other == cell) > Int(target.has(cell)))
+  }
 
   layers = count_layers(covered)
   wanted = Set.of(target)

@@ -56,12 +56,23 @@ pub fn Puzzle.start(self) -> Board {
 }
 
 pub fn Puzzle.coverage(self, board: Board) -> Coverage {
-  Coverage(cells_under(board.placed()), @target)
+  claim every cell: Cell {
+    result.bare.has(cell) == (@target.has(cell) and board.layers_on(cell) == 0)
+  }
+
+  claim every cell: Cell {
+    result.faults.has(cell) == (board.layers_on(cell) > Int(@target.has(cell)))
+  }
+
+  Coverage(board.covered(), @target)
 }
 
 // The splits that a board has spent, if it wins.
 pub fn Puzzle.score(self, board: Board) -> Int? {
   claim (result is not none) == covers_exactly(cells_under(board.placed()), @target)
+
+  // The same rule, in terms of the board's own tiles.
+  claim (result is not none) == every cell: Cell { board.layers_on(cell) == Int(@target.has(cell)) }
   claim if result is some(splits) { splits == board.splits }
 
   if @coverage(board).is_win() { board.splits } else { none }
