@@ -18,6 +18,8 @@ pub fn cells_under(pieces: [Piece]) -> List<Cell> {
       == pieces.sum(piece => piece.cells().count(own => own == cell))
   }
 
+  claim result.size == pieces.sum(piece => piece.kind.area())
+
   pieces.flat_map(piece => piece.cells())
 }
 

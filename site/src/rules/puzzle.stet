@@ -1,5 +1,5 @@
 // A silhouette to fill, with a solution that sets its par.
-import ./board { Board, Tile }
+import ./board { Board, Tile, spare_area }
 import ./coverage { Coverage, cells_under, covers_exactly }
 import ./family { Family }
 import ./lattice { Cell, Lattice }
@@ -12,6 +12,7 @@ pub type Puzzle {
   pub readonly solved: Board,
 }
   claim covers_exactly(cells_under(@solved.placed()), @target)
+  claim every _, tile in @solved.tiles { tile.is_placed }
 
 // Makes the puzzle whose silhouette is these pieces, by playing it: large pieces are dealt, split
 // as they're needed, and placed. It's none unless that wins and uses up every piece.
@@ -25,6 +26,7 @@ pub fn Puzzle.solved_by(solution: [Piece]) -> Puzzle? {
     board.arrange(id, Tile { piece, is_placed: true })
   }
 
+  if board.tiles.any((_, tile) => not tile.is_placed) { return none }
   var target = List<Cell>()
   for cell in Set.of(cells_under(solution)) { target.push(cell) }
   if not Coverage(cells_under(board.placed()), target).is_win() { return none }
@@ -90,4 +92,35 @@ pub fn Puzzle.rate(self, splits: Int) -> Rating {
 // Nobody is ever asked for a score that can't be had.
 pub proof fn par_can_be_reached(puzzle: Puzzle) {
   claim puzzle.score(puzzle.solved) == puzzle.par()
+}
+
+// Nobody wins with a piece to spare, so the card for a win never hides one in the tray.
+pub proof fn a_win_uses_every_piece(puzzle: Puzzle, board: Board) {
+  require board.stock == puzzle.solved.stock
+
+  // No piece is so far away that its cells overflow.
+  require board.covered() returns _, puzzle.solved.covered() returns _
+
+  claim if puzzle.score(board) is not none {
+    every _, tile in board.tiles { tile.is_placed }
+  }
+
+  if puzzle.score(board) is not none {
+    covers_are_one_size(board.covered(), puzzle.solved.covered(), puzzle.target)
+    prove puzzle.solved.tiles.values().sum(spare_area) == 0
+    prove board.tiles.values().sum(spare_area) == 0
+  }
+}
+
+proof fn covers_are_one_size(one: [Cell], another: [Cell], target: [Cell]) {
+  require covers_exactly(one, target), covers_exactly(another, target)
+
+  claim one.size == another.size
+
+  prove every cell: Cell { one.count_of(cell) == one.count(other => other == cell) }
+  prove every cell: Cell {
+    another.count_of(cell) == another.count(other => other == cell)
+  }
+
+  prove is_permutation(one, another)
 }
