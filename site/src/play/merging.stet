@@ -32,9 +32,26 @@ fn join_in_place(board: Board, id: Int, kind: Kind) -> Merger? {
   covered = cells_of(board, matching)
   for whole in pieces_over(chosen.cells()[0], kind, covered) {
     shape = Set.of(whole.cells())
-    inside = matching.filter(other => board.tile(other).piece.cells().all(cell => shape.has(cell)))
-    if inside is [a, b, c, d] and inside.has(id) and cells_of(board, inside) == shape {
+    filling = fill(board, whole.cells(), id, matching) else continue
+    parts = matching.filter(other => filling.has(other))
+    if parts is [a, b, c, d] and parts.has(id) and cells_of(board, parts) == shape {
       return Merger { ids: [a, b, c, d], result: Tile { piece: whole, is_placed: true } }
+    }
+  }
+
+  none
+}
+
+// Some tiles that fill a room exactly, starting with `first`. Others may be lying on top of them.
+fn fill(board: Board, room: [Cell], first: Int, candidates: [Int]) -> List<Int>? {
+  cells = board.tile(first).piece.cells()
+  rest = room.filter(cell => not cells.has(cell))
+  if rest.size + cells.size != room.size { return none }
+  gap = rest.first() else return [first]
+  for next in candidates {
+    if board.tile(next).piece.cells().has(gap)
+        and fill(board, rest, next, candidates) is some(ids) {
+      return [first] + ids
     }
   }
 

@@ -1,3 +1,8 @@
+import ../rules/coverage { Coverage }
+import ../rules/family { Family }
+import ../rules/lattice { Point }
+import ../rules/piece { Scale }
+import ./game { lifted }
 import ./helpers { pieces }
 
 // Eight medium boots, with ids 2 to 9, of which the first few are placed.
@@ -25,4 +30,122 @@ test "three aren't enough" {
   _ = board.split(0)
   _ = board.split(1)
   expect plan_merge(board, 2) is none
+}
+
+// A board that has just these pieces on the mat, and the ids that they got.
+fn laid_out(placed: [Piece]) -> (Board, List<Int>) {
+  var board = Board(placed.map(piece => piece.kind.family)), ids = List<Int>()
+  for i, piece in placed {
+    var id = i
+    while board.tile(id).kind() != piece.kind { id = (board.split(id) else panic("too small"))[0] }
+    board.arrange(id, Tile { piece, is_placed: true })
+    ids.push(id)
+  }
+
+  (board, ids)
+}
+
+fn quarters_of(whole: Piece) -> [Piece; 4] { whole.quarters() else panic("too small") }
+
+// Every piece of the next size down that lies inside this one, found by trying each place.
+fn pieces_inside(whole: Piece) -> List<Piece> {
+  kind = quarters_of(whole)[0].kind
+  shape = Set.of(whole.cells())
+  var inside = List<Piece>()
+  for facing in whole.lattice().facings() {
+    cells = Piece { kind, facing }.cells()
+    for y in -24..=24 {
+      for x in -24..=24 {
+        at = whole.at.plus(Point { x, y })
+        if cells.all(cell => shape.has(cell.moved(at))) { inside.push(Piece { kind, facing, at }) }
+      }
+    }
+  }
+
+  inside
+}
+
+// Every way to make a piece from four of the next size down.
+fn tilings(whole: Piece) -> List<List<Piece>> {
+  inside = pieces_inside(whole)
+  var found: List<List<Piece>> = [[]]
+  for _ in 0..4 {
+    found = found.flat_map(laid => {
+      taken = cells_under(laid)
+      gap = whole.cells().first_where(cell => not taken.has(cell)) else panic("it's full")
+      over_gap = inside.filter(part => part.cells().has(gap))
+      over_gap
+        .filter(part => not part.cells().any(cell => taken.has(cell)))
+        .map(part => laid + [part])
+    })
+  }
+
+  found
+}
+
+// Whether merging this tile gives a piece on the mat that covers just what `whole` does.
+fn joins_into(board: Board, id: Int, whole: Piece) -> Bool {
+  merger = plan_merge(board, id) else return false
+  parts = merger.ids.map(part => board.tile(part).piece)
+  merger.result.is_placed
+    and merger.ids.has(id)
+    and merger.result.kind() == whole.kind
+    and Set.of(merger.result.piece.cells()) == Set.of(whole.cells())
+    and Set.of(cells_under(parts)) == Set.of(whole.cells())
+}
+
+fn any_whole() -> Piece {
+  kind = Kind { family: each(Family.all), scale: each(Scale.large, Scale.medium) }
+  Piece { kind, facing: each(kind.family.lattice.facings()), at: Point { x: 3, y: -7 } }
+}
+
+test "every family joins in place, at both sizes, facing any way, however it's tiled" {
+  whole = any_whole()
+  ways = tilings(whole)
+  expect ways.any(parts => quarters_of(whole).all(quarter => parts.has(quarter)))
+  for parts in ways {
+    (board, ids) = laid_out(parts)
+    for id in ids { expect joins_into(board, id, whole) }
+  }
+}
+
+test "four still join in place if a fifth like them lies on top" {
+  whole = any_whole()
+  for stray in pieces_inside(whole) {
+    (board, ids) = laid_out([stray] + quarters_of(whole))
+    for id in ids[1..] { expect joins_into(board, id, whole) }
+  }
+}
+
+test "pieces of other kinds are left out of a join, even if they lie on it" {
+  others = "boot S0@0,0 L0@0,0 mitten M0@0,2"
+  (board, ids) = laid_out(pieces("{others} boot M0@0,2 M1@6,8 M2@4,6 M3@2,12"))
+  expect plan_merge(board, each(ids[3..]))?.ids == ids[3..]
+}
+
+test "four that overlap, leave a gap or have one in the tray don't join in place" {
+  whole = any_whole()
+  [a, b, c, d] = quarters_of(whole)
+  for last in [c, d.moved(Point { x: 30 })] {
+    (board, ids) = laid_out([a, b, c, last])
+    expect plan_merge(board, ids[0])?.result.is_placed == false
+  }
+
+  (board, ids) = laid_out([a, b, c, d])
+  for id in ids {
+    expect plan_merge(lifted(board, ids[3]), id)?.result.is_placed == false
+  }
+}
+
+test "on a full mat, a join takes only the four under the new piece, and covers the same cells" {
+  whole = any_whole()
+  if whole.kind.scale != :large { return }
+  (board, ids) =
+    laid_out(quarters_of(whole).flat_map(medium => quarters_of(medium).map(part => part)))
+  for id in ids {
+    merger = plan_merge(board, id) else panic("sixteen are enough")
+    var after = copy board
+    expect merger.ids.has(id) and after.merge(merger.ids, merger.result) is not none
+    expect Coverage(after.covered(), whole.cells()).is_win()
+  }
 }
