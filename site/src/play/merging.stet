@@ -1,5 +1,5 @@
 // Choosing the three pieces that a fourth is merged with.
-import ../rules/board { Board, Tile }
+import ../rules/board { Board, Tile, can_merge }
 import ../rules/coverage { cells_under }
 import ../rules/lattice { Cell }
 import ../rules/piece { Kind, Piece, larger }
@@ -10,6 +10,15 @@ pub data Merger { ids: [Int; 4], result: Tile }
 // lie. Otherwise the result goes to the tray, and the partners come from there if they can, and
 // then from nearby on the mat.
 pub fn plan_merge(board: Board, id: Int) -> Merger? {
+  claim (result is not none) == has_partners(board, id)
+  claim if result is some(merger) { merger.ids.has(id) and can_merge(board.tiles, merger.ids) }
+  claim if result is some(merger) {
+    is_next_size(merger.result.piece.kind, board.tiles[id].piece.kind)
+  }
+
+  // One that stays on the mat covers just the cells that the four did.
+  claim if result is some(merger) and merger.result.is_placed { is_in_place(board, merger) }
+
   tile = try board.tiles.get(id)
   kind = Kind { ..tile.kind(), scale: try larger(tile.kind().scale) }
   if tile.is_placed and join_in_place(board, id, kind) is some(merger) { return merger }
@@ -17,6 +26,24 @@ pub fn plan_merge(board: Board, id: Int) -> Merger? {
   others = board.ids_where(other => other.kind() == tile.kind()).filter(other => other != id)
   [b, c, d, ..] = others.sorted_by(other => reluctance(board.tile(other), tile)) else return none
   Merger { ids: [id, b, c, d], result: Tile { piece: Piece { ..tile.piece, kind } } }
+}
+
+// The tile isn't large, and the board has at least three more like it.
+pub spec fn has_partners(board: Board, id: Int) -> Bool {
+  kind = board.tiles.get(id)?.piece.kind else return false
+  kind.scale != :large and board.tiles.values().count(tile => tile.piece.kind == kind) >= 4
+}
+
+spec fn is_next_size(whole: Kind, part: Kind) -> Bool {
+  whole.family == part.family and whole.scale.side == 2 * part.scale.side
+}
+
+spec fn is_in_place(board: Board, merger: Merger) -> Bool {
+  (every id in merger.ids { board.tiles.get(id)?.is_placed == true }) and every cell: Cell {
+    merger.result.piece.cells().has(cell) == any id in merger.ids {
+      board.tiles.get(id) is some(tile) and tile.piece.cells().has(cell)
+    }
+  }
 }
 
 fn reluctance(partner: Tile, chosen: Tile) -> (Bool, Int) {
@@ -27,6 +54,12 @@ fn reluctance(partner: Tile, chosen: Tile) -> (Bool, Int) {
 // Boots and mittens can make a bigger one in more ways than the one that they're split by, so this
 // looks for the shape, and not for the cuts.
 fn join_in_place(board: Board, id: Int, kind: Kind) -> Merger? {
+  proved require board.tiles.get(id) is some(tile) and tile.piece.kind.scale != :large
+  claim if result is some(merger) { merger.ids.has(id) and can_merge(board.tiles, merger.ids) }
+  claim if result is some(merger) {
+    merger.result.piece.kind == kind and is_in_place(board, merger)
+  }
+
   chosen = board.tile(id).piece
   matching = board.ids_where(tile => tile.is_placed and tile.kind() == chosen.kind)
   covered = cells_of(board, matching)
@@ -59,11 +92,19 @@ fn fill(board: Board, room: [Cell], first: Int, candidates: [Int]) -> List<Int>?
 }
 
 fn cells_of(board: Board, ids: [Int]) -> Set<Cell> {
+  claim every cell: Cell {
+    result.has(cell) == any id in ids {
+      board.tiles.get(id) is some(tile) and tile.piece.cells().has(cell)
+    }
+  }
+
   Set.of(cells_under(ids.map(id => board.tile(id).piece)))
 }
 
 // Every piece of this kind that covers the anchor, and stays within the region.
 fn pieces_over(anchor: Cell, kind: Kind, region: Set<Cell>) -> List<Piece> {
+  claim every piece in result { piece.kind == kind }
+
   var found = List<Piece>()
   for facing in kind.family.lattice.facings() {
     cells = Piece { kind, facing }.cells()

@@ -200,8 +200,22 @@ pub fn Board.covered(self) -> List<Cell> {
 
 // The ids of the tiles that pass a test, oldest first.
 pub fn Board.ids_where(self, is_wanted: fn(Tile) -> Bool) -> List<Int> {
+  claim every id: Int {
+    result.has(id) == (@tiles.get(id) is some(tile) and is_wanted(tile))
+  }
+
+  claim every i in 0..result.size {
+    every j in 0..i { result[j] < result[i] }
+  }
+
+  claim result.size == @tiles.values().count(tile => is_wanted(tile))
+
   var ids = List<Int>()
   for id, tile in @tiles {
+    invariant every i in 0..ids.size {
+      not _rest.has(ids[i]) and every j in 0..i { ids[j] != ids[i] }
+    }
+
     if is_wanted(tile) { ids.push(id) }
   }
 
