@@ -208,7 +208,11 @@ fn Game.split(edit self, id: Int) {
 fn Game.merge(edit self, id: Int) {
   merger = plan_merge(@board, id) else panic("a merge that wasn't refused")
   on_mat = merger.ids.count(part => @board.tile(part).is_placed)
+
+  // Four that hang over the edge may make one that would be out of reach.
+  piece = merger.result.piece
+  is_placed = merger.result.is_placed and @mat.holds(piece)
   @history.record(@board)
-  @selected = @board.merge(merger.ids, merger.result)
-  @outcome = :merged(merger.result.kind(), if merger.result.is_placed { 0 } else { on_mat })
+  @selected = @board.merge(merger.ids, Tile { piece, is_placed })
+  @outcome = :merged(piece.kind, if is_placed { 0 } else { on_mat })
 }

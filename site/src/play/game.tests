@@ -39,6 +39,20 @@ test "the quarters of a piece that hangs off the mat go to the tray" {
   expect game.board.tiles.size == 5
 }
 
+test "four boats at the edge join in place, unless the new one's middle would be off the mat" {
+  (shift, lifted_count) = each((-1, 0), (0, 4))
+  var game = play(:star, [:select_next, :split, :split])
+  ids = game.board.in_tray(Kind { family: :boat, scale: :small })
+  for i, piece in pieces("boat S1f@12,4 S5f@13,5 S2@13,5 S3@11,7") {
+    game.lay(ids[i], piece.moved(Point { x: shift }))
+  }
+
+  expect game.board.placed().size == 4
+  game.run(:merge)
+  expect game.outcome == :merged(Kind { family: :boat, scale: :medium }, lifted_count)
+  expect game.board.placed().size == Int(lifted_count == 0)
+}
+
 test "no run of commands loses a piece or any area" (commands: List<Command>) {
   var game = play(each(Level.duck, Level.swan), [:select_next, :split])
   for command in commands {
