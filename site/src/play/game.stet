@@ -1,11 +1,11 @@
 // A puzzle being played: its board, the piece that's selected, and what can be undone.
-import extra/undo
 import ../rules/board { Board, Tile }
 import ../rules/lattice { Cell, Point }
 import ../rules/mat { Mat }
 import ../rules/piece { Kind, Piece }
 import ../rules/puzzle { Puzzle }
 import ./grip { Grip }
+import ./history { History }
 import ./merging { plan_merge }
 
 pub type Command =
@@ -45,10 +45,20 @@ pub type Game {
   pub readonly selected: Int? = none,
   pub readonly outcome: Outcome = :quiet,
   pub grip: Grip? = none,
-  history: undo.History<Board> = undo.History<Board>.new(),
+  history: History = History(),
 }
+  // The board is made from the puzzle's own starting pieces, and so is each that can be brought
+  // back.
+  claim is_in_play(@board, @puzzle)
+  claim every board in @history.past { is_in_play(board, @puzzle) }
+  claim every board in @history.future { is_in_play(board, @puzzle) }
+  claim every method { identical(@puzzle, old @puzzle) }
+
+spec fn is_in_play(board: Board, puzzle: Puzzle) -> Bool { board.stock == puzzle.solved.stock }
 
 pub fn Game.new(puzzle: Puzzle) -> Game {
+  claim identical(result.puzzle, puzzle) and result.board.splits == 0
+
   Game { puzzle, mat: Mat.around(puzzle.lattice, puzzle.target), board: puzzle.start() }
 }
 
@@ -187,7 +197,9 @@ fn Game.reface(edit self, id: Int, piece: Piece) {
 }
 
 fn Game.arrange(edit self, id: Int, place: Tile, outcome: Outcome) {
-  @history.change(edit @board, board => board.arrange(id, place))
+  before = copy @board
+  @board.arrange(id, place)
+  if @board != before { @history.record(before) }
   @outcome = outcome
 }
 
