@@ -6,7 +6,7 @@ import ../rules/piece { Kind, Piece }
 import ../rules/puzzle { Puzzle }
 import ./grip { Grip }
 import ./history { History }
-import ./merging { plan_merge }
+import ./merging { has_partners, plan_merge }
 
 pub type Command =
   | turn
@@ -94,6 +94,14 @@ pub fn Game.select(edit self, id: Int?) {
 
 // Why a command can't be run now, if it can't.
 pub fn Game.refusal(self, command: Command) -> Refusal? {
+  claim if command == :split {
+    (result is none) == (@selected is some(id) and can_split(@board, id))
+  }
+
+  claim if command == :merge {
+    (result is none) == (@selected is some(id) and has_partners(@board, id))
+  }
+
   is_possible = match command {
     :undo => @history.can_undo()
     :redo => @history.can_redo()
@@ -103,6 +111,10 @@ pub fn Game.refusal(self, command: Command) -> Refusal? {
   }
 
   if is_possible { none } else { :nothing_to_do }
+}
+
+spec fn can_split(board: Board, id: Int) -> Bool {
+  board.tiles.get(id) is some(tile) and tile.piece.kind.scale != :small
 }
 
 fn Game.refusal_for_tile(self, command: Command) -> Refusal? {
@@ -117,6 +129,15 @@ fn Game.refusal_for_tile(self, command: Command) -> Refusal? {
 }
 
 pub fn Game.run(edit self, command: Command) {
+  spec is_obeyed = (old @grip)?.is_dragging != true and (old self).refusal(command) is none
+  claim if not is_obeyed {
+    identical(@board, old @board) and identical(@history, old @history)
+  }
+
+  claim if is_obeyed { is_done(command, old self, self) }
+
+  claim command == :undo or can_be_undone(old self, self)
+
   // A piece in the air can be turned, flipped or let go, and nothing else can change under it.
   if edit @grip is some(held) and held.is_dragging and command != :deselect {
     match command {
@@ -148,6 +169,43 @@ pub fn Game.run(edit self, command: Command) {
   if @selected_tile() is none or command == :start_over { @selected = none }
 }
 
+// What each command does to the board.
+spec fn is_done(command: Command, before: Game, after: Game) -> Bool {
+  match command {
+    :split => after.board.splits == before.board.splits + 1 and is_used_up(before, after)
+    :merge => after.board.splits == before.board.splits - 1 and is_used_up(before, after)
+    :undo =>
+      is_last(before.history.past, after.board) and is_last(after.history.future, before.board)
+    :redo => is_last(before.history.future, after.board)
+    :start_over => after.board.splits == 0
+      and every _, tile in after.board.tiles { not tile.is_placed }
+    :select_next | :deselect => identical(after.board, before.board)
+    else => before.selected is some(id) and moves_only(id, before.board, after.board)
+  }
+}
+
+spec fn is_used_up(before: Game, after: Game) -> Bool {
+  before.selected is some(id) and not after.board.tiles.has(id)
+}
+
+// If the board has changed, one undo will bring back the board as it was.
+pub spec fn can_be_undone(before: Game, after: Game) -> Bool {
+  after.board == before.board or is_last(after.history.past, before.board)
+}
+
+spec fn is_last(boards: [Board], board: Board) -> Bool {
+  boards.last() is some(last) and identical(last, board)
+}
+
+// One tile may lie differently, but it's the same kind, and the others and the score are the same.
+pub spec fn moves_only(id: Int, before: Board, after: Board) -> Bool {
+  after.splits == before.splits
+    and after.tiles.get(id)?.piece.kind == before.tiles.get(id)?.piece.kind
+    and every other: Int {
+      other == id or after.tiles.get(other) == before.tiles.get(other)
+    }
+}
+
 fn Game.select_next(edit self) {
   ids = @board.ids_where(_ => true)
   after = @selected else -1
@@ -155,6 +213,16 @@ fn Game.select_next(edit self) {
 }
 
 fn Game.run_on_tile(edit self, id: Int, command: Command) {
+  proved require if command == :split { can_split(@board, id) }
+  proved require if command == :merge { has_partners(@board, id) }
+  claim match command {
+    :split => @board.splits == old @board.splits + 1 and not @board.tiles.has(id)
+    :merge => @board.splits == old @board.splits - 1 and not @board.tiles.has(id)
+    else => moves_only(id, old @board, @board)
+  }
+
+  claim can_be_undone(old self, self)
+
   tile = @board.tile(id)
   match command {
     :turn => @reface(id, tile.piece.turned(1))
@@ -204,8 +272,12 @@ fn Game.arrange(edit self, id: Int, place: Tile, outcome: Outcome) {
 }
 
 fn Game.split(edit self, id: Int) {
+  proved require can_split(@board, id)
+  claim @board.splits == old @board.splits + 1 and not @board.tiles.has(id)
+  claim is_last(@history.past, old @board)
+
   @history.record(@board)
-  ids = @board.split(id) else panic("a split that wasn't refused")
+  ids = @board.split(id) else ruled_out()
 
   // A piece that hangs over the edge may have quarters that would be out of reach.
   for part in ids {
@@ -218,7 +290,11 @@ fn Game.split(edit self, id: Int) {
 }
 
 fn Game.merge(edit self, id: Int) {
-  merger = plan_merge(@board, id) else panic("a merge that wasn't refused")
+  proved require has_partners(@board, id)
+  claim @board.splits == old @board.splits - 1 and not @board.tiles.has(id)
+  claim is_last(@history.past, old @board)
+
+  merger = plan_merge(@board, id) else ruled_out()
   on_mat = merger.ids.count(part => @board.tile(part).is_placed)
 
   // Four that hang over the edge may make one that would be out of reach.
@@ -227,4 +303,11 @@ fn Game.merge(edit self, id: Int) {
   @history.record(@board)
   @selected = @board.merge(merger.ids, Tile { piece, is_placed })
   @outcome = :merged(piece.kind, if is_placed { 0 } else { on_mat })
+}
+
+// Each caller has to prove that it can't get here.
+fn ruled_out() -> never {
+  proved require false
+
+  panic("a split or a merge that wasn't refused")
 }

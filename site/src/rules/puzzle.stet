@@ -53,6 +53,7 @@ pub fn Puzzle.par(self) -> Int { @solved.splits }
 // The player is dealt the same large pieces that the par solution was.
 pub fn Puzzle.start(self) -> Board {
   claim result.stock == @solved.stock and result.splits == 0
+  claim every _, tile in result.tiles { tile.piece.kind.scale == :large and not tile.is_placed }
 
   Board(@solved.stock)
 }
