@@ -44,7 +44,7 @@ pub type Game {
   pub readonly board: Board,
   pub readonly selected: Int? = none,
   pub readonly outcome: Outcome = :quiet,
-  pub grip: Grip? = none,
+  pub readonly grip: Grip? = none,
   history: History = History(),
 }
   // The board is made from the puzzle's own starting pieces, and so is each that can be brought
@@ -52,9 +52,16 @@ pub type Game {
   claim is_in_play(@board, @puzzle)
   claim every board in @history.past { is_in_play(board, @puzzle) }
   claim every board in @history.future { is_in_play(board, @puzzle) }
+  // What's selected or held is a tile on the board, and a held piece stays the kind that it was.
+  claim if @selected is some(id) { @board.tiles.has(id) }
+  claim if @grip is some(held) { is_kind_of(@board, held.tile, held.piece) }
   claim every method { identical(@puzzle, old @puzzle) }
 
 spec fn is_in_play(board: Board, puzzle: Puzzle) -> Bool { board.stock == puzzle.solved.stock }
+
+pub spec fn is_kind_of(board: Board, id: Int, piece: Piece) -> Bool {
+  board.tiles.get(id)?.piece.kind == piece.kind
+}
 
 pub fn Game.new(puzzle: Puzzle) -> Game {
   claim identical(result.puzzle, puzzle) and result.board.splits == 0
@@ -88,8 +95,18 @@ pub fn lifted(take board: Board, id: Int) -> Board {
 }
 
 pub fn Game.select(edit self, id: Int?) {
-  @selected = id
+  @selected = if_present(@board, id)
   @outcome = :quiet
+}
+
+fn if_present(board: Board, id: Int?) -> Int? {
+  if board.tiles.has(try id) { id } else { none }
+}
+
+pub fn Game.set_grip(edit self, grip: Grip?) {
+  proved require if grip is some(held) { is_kind_of(@board, held.tile, held.piece) }
+
+  @grip = grip
 }
 
 // Why a command can't be run now, if it can't.
@@ -160,13 +177,16 @@ pub fn Game.run(edit self, command: Command) {
   match command {
     :undo => @history.undo(edit @board)
     :redo => @history.redo(edit @board)
-    :start_over => @history.record(replace(edit @board, @puzzle.start()))
+    :start_over => {
+      @history.record(replace(edit @board, @puzzle.start()))
+      @selected = none
+    }
     :select_next => @select_next()
     :deselect => @selected = none
     else => if @selected is some(id) { @run_on_tile(id, command) }
   }
 
-  if @selected_tile() is none or command == :start_over { @selected = none }
+  @selected = if_present(@board, @selected)
 }
 
 // What each command does to the board.
@@ -186,6 +206,11 @@ spec fn is_done(command: Command, before: Game, after: Game) -> Bool {
 
 spec fn is_used_up(before: Game, after: Game) -> Bool {
   before.selected is some(id) and not after.board.tiles.has(id)
+}
+
+// The board is the same, and so is what undo and redo would do.
+pub spec fn is_untouched(before: Game, after: Game) -> Bool {
+  identical(after.board, before.board) and identical(after.history, before.history)
 }
 
 // If the board has changed, one undo will bring back the board as it was.
@@ -213,6 +238,7 @@ fn Game.select_next(edit self) {
 }
 
 fn Game.run_on_tile(edit self, id: Int, command: Command) {
+  proved require @grip is none
   proved require if command == :split { can_split(@board, id) }
   proved require if command == :merge { has_partners(@board, id) }
   claim match command {
@@ -254,6 +280,10 @@ fn step_for(command: Command, piece: Piece) -> Point {
 
 // Puts a tile on the mat, or in the tray if that place is off the mat.
 pub fn Game.lay(edit self, id: Int, piece: Piece) {
+  proved require is_kind_of(@board, id, piece)
+  claim @board.tiles.get(id) == Tile { piece, is_placed: @mat.holds(piece) }
+  claim moves_only(id, old @board, @board) and can_be_undone(old self, self)
+
   if not @mat.holds(piece) { return @put_back(id, piece) }
   @arrange(id, Tile { piece, is_placed: true }, :placed)
 }
@@ -272,7 +302,7 @@ fn Game.arrange(edit self, id: Int, place: Tile, outcome: Outcome) {
 }
 
 fn Game.split(edit self, id: Int) {
-  proved require can_split(@board, id)
+  proved require @grip is none and can_split(@board, id)
   claim @board.splits == old @board.splits + 1 and not @board.tiles.has(id)
   claim is_last(@history.past, old @board)
 
@@ -290,7 +320,7 @@ fn Game.split(edit self, id: Int) {
 }
 
 fn Game.merge(edit self, id: Int) {
-  proved require has_partners(@board, id)
+  proved require @grip is none and has_partners(@board, id)
   claim @board.splits == old @board.splits - 1 and not @board.tiles.has(id)
   claim is_last(@history.past, old @board)
 

@@ -2,7 +2,7 @@
 // interrupted has nothing to take back.
 import ../rules/lattice { Spot }
 import ../rules/piece { Kind, Piece }
-import ./game { Game }
+import ./game { Game, can_be_undone, is_untouched, moves_only }
 import ./landing { landing }
 
 // `slack` is how far it may wander during a tap, or miss a piece by.
@@ -23,6 +23,8 @@ pub fn Grip.pivot(self) -> Spot { @pointer.spot.plus(@offset) }
 // A press takes the piece that's under it. If one is selected in the tray, a press on the bare mat
 // brings that one instead.
 pub fn press_mat(edit game: Game, pointer: Pointer) {
+  claim is_untouched(old game, game)
+
   if game.grip is not none { return }
   under = game.layers().last_where(id => game.board.tile(id).piece.contains(pointer.spot))
   if under is none and game.selected is some(id) and not game.board.tile(id).is_placed {
@@ -43,6 +45,8 @@ fn tile_beside(game: Game, pointer: Pointer) -> Int? {
 
 // `lift` holds the piece above a finger, which would otherwise hide it.
 pub fn press_pile(edit game: Game, kind: Kind, pointer: Pointer, lift: F64) {
+  claim is_untouched(old game, game)
+
   if game.grip is not none { return }
   id = game.top_of(kind) else return
   take_hold(edit game, id, pointer, pointer.spot.minus(Spot { y: lift }))
@@ -51,25 +55,37 @@ pub fn press_pile(edit game: Game, kind: Kind, pointer: Pointer, lift: F64) {
 fn take_hold(edit game: Game, tile: Int, pointer: Pointer, pivot: Spot, is_dragging: Bool = false) {
   was_selected = game.selected == tile
   game.select(tile)
-  game.grip = Grip {
+  game.set_grip(Grip {
     tile,
     piece: game.board.tile(tile).piece,
     pointer,
     offset: pivot.minus(pointer.spot),
     was_selected,
     is_dragging,
-  }
+  })
 }
 
 pub fn move(edit game: Game, pointer: Pointer) {
-  if edit game.grip is some(held) and held.pointer.id == pointer.id {
-    if pointer.spot.distance_to(held.pointer.spot) > pointer.slack { held.is_dragging = true }
-    if held.is_dragging { held.pointer = pointer }
+  claim is_untouched(old game, game)
+
+  held = game.grip else return
+  if held.pointer.id != pointer.id { return }
+  if held.is_dragging or pointer.spot.distance_to(held.pointer.spot) > pointer.slack {
+    game.set_grip(Grip { ..held, pointer, is_dragging: true })
   }
 }
 
 // Drops the piece that's being dragged. A tap on a piece that was already selected turns it.
 pub fn release(edit game: Game, pointer_id: Int) {
+  claim if (old game).grip is some(grip) and grip.pointer.id == pointer_id {
+    game.grip is none
+      and if grip.is_dragging { moves_only(grip.tile, (old game).board, game.board) }
+  } else {
+    is_untouched(old game, game)
+  }
+
+  claim can_be_undone(old game, game)
+
   held = let_go(edit game, pointer_id) else return
   if held.is_dragging {
     game.lay(held.tile, landing(held.piece, held.pivot(), game.room_for(held.tile)))
@@ -78,8 +94,15 @@ pub fn release(edit game: Game, pointer_id: Int) {
   }
 }
 
-pub fn cancel(edit game: Game, pointer_id: Int) { _ = let_go(edit game, pointer_id) }
+pub fn cancel(edit game: Game, pointer_id: Int) {
+  claim is_untouched(old game, game)
+
+  _ = let_go(edit game, pointer_id)
+}
 
 fn let_go(edit game: Game, pointer_id: Int) -> Grip? {
-  if game.grip?.pointer.id == pointer_id { game.grip.take() } else { none }
+  held = copy (try game.grip)
+  if held.pointer.id != pointer_id { return none }
+  game.set_grip(none)
+  held
 }
