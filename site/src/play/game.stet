@@ -48,16 +48,21 @@ pub type Game {
   history: History = History(),
 }
   // The board is made from the puzzle's own starting pieces, and so is each that can be brought
-  // back.
-  claim is_in_play(@board, @puzzle)
-  claim every board in @history.past { is_in_play(board, @puzzle) }
-  claim every board in @history.future { is_in_play(board, @puzzle) }
+  // back. None of them has a piece whose middle is off the mat, where it could be out of reach.
+  claim is_in_play(@board, @puzzle, @mat)
+  claim every board in @history.past { is_in_play(board, @puzzle, @mat) }
+  claim every board in @history.future { is_in_play(board, @puzzle, @mat) }
   // What's selected or held is a tile on the board, and a held piece stays the kind that it was.
   claim if @selected is some(id) { @board.tiles.has(id) }
   claim if @grip is some(held) { is_kind_of(@board, held.tile, held.piece) }
-  claim every method { identical(@puzzle, old @puzzle) }
+  claim every method {
+    identical(@puzzle, old @puzzle) and identical(@mat, old @mat)
+  }
 
-spec fn is_in_play(board: Board, puzzle: Puzzle) -> Bool { board.stock == puzzle.solved.stock }
+spec fn is_in_play(board: Board, puzzle: Puzzle, mat: Mat) -> Bool {
+  board.stock == puzzle.solved.stock
+    and every _, tile in board.tiles { not tile.is_placed or mat.holds(tile.piece) }
+}
 
 pub spec fn is_kind_of(board: Board, id: Int, piece: Piece) -> Bool {
   board.tiles.get(id)?.piece.kind == piece.kind
@@ -291,10 +296,18 @@ pub fn Game.lay(edit self, id: Int, piece: Piece) {
 fn Game.put_back(edit self, id: Int, piece: Piece) { @arrange(id, Tile { piece }, :put_back) }
 
 fn Game.reface(edit self, id: Int, piece: Piece) {
+  proved require is_kind_of(@board, id, piece) and piece.pivot() == @board.tiles[id].piece.pivot()
+  claim moves_only(id, old @board, @board) and can_be_undone(old self, self)
+
   @arrange(id, Tile { ..@board.tile(id), piece }, :turned)
 }
 
 fn Game.arrange(edit self, id: Int, place: Tile, outcome: Outcome) {
+  proved require not place.is_placed
+    or (is_kind_of(@board, id, place.piece) and @mat.holds(place.piece))
+  claim if is_kind_of(old @board, id, place.piece) { @board.tiles.get(id) == place }
+  claim moves_only(id, old @board, @board) and can_be_undone(old self, self)
+
   before = copy @board
   @board.arrange(id, place)
   if @board != before { @history.record(before) }
@@ -308,9 +321,18 @@ fn Game.split(edit self, id: Int) {
 
   @history.record(@board)
   ids = @board.split(id) else ruled_out()
+  prove is_in_play(old @board, @puzzle, @mat)
+  prove every other, tile in @board.tiles { ids.has(other) or old @board.tiles.get(other) == tile }
+  prove every other, tile in @board.tiles {
+    ids.has(other) or not tile.is_placed or @mat.holds(tile.piece)
+  }
 
   // A piece that hangs over the edge may have quarters that would be out of reach.
-  for part in ids {
+  for done, part in ids {
+    invariant every other, tile in @board.tiles {
+      not tile.is_placed or ids[done..].has(other) or @mat.holds(tile.piece)
+    }
+
     piece = @board.tile(part).piece
     if not @mat.holds(piece) { @board.arrange(part, Tile { piece }) }
   }

@@ -14,6 +14,9 @@ pub fn History.can_redo(self) -> Bool { not @future.is_empty() }
 
 // Adds a step for a change, and forgets the oldest if there are too many.
 pub fn History.record(edit self, take before: Board) {
+  claim identical(@past, (old @past)[Int(old @past.size >= max_steps)..] + [before])
+    and @future.is_empty()
+
   if @past.size >= max_steps { _ = @past.remove(0) }
   @past.push(before)
   @future.clear()

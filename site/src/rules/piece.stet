@@ -76,15 +76,22 @@ pub fn Piece.cells(self) -> List<Cell> {
 
 // The lattice point nearest to the piece's middle. It stays still as the piece is turned or
 // flipped, so a piece that's turned all the way round ends where it began.
-pub fn Piece.pivot(self) -> Point {
-  corners = Piece { kind: @kind }.outline().map(corner => @lattice().spot(corner))
+pub fn Piece.pivot(self) -> Point { @locate(middle_of(@kind)) }
+
+fn middle_of(kind: Kind) -> Point {
+  lattice = kind.family.lattice
+  corners = Piece { kind }.outline().map(corner => lattice.spot(corner))
   var total = Spot {}
   for corner in corners { total = total.plus(corner) }
   count = F64(corners.size)
-  @locate(@lattice().point_near(Spot { x: total.x / count, y: total.y / count }))
+  lattice.point_near(Spot { x: total.x / count, y: total.y / count })
 }
 
-pub fn Piece.centered_on(self, point: Point) -> Piece { @moved(point.minus(@pivot())) }
+pub fn Piece.centered_on(self, point: Point) -> Piece {
+  claim result.pivot() == point and result.kind == @kind and result.facing == @facing
+
+  @moved(point.minus(@pivot()))
+}
 
 // Turns the piece clockwise by this many of its lattice's steps.
 pub fn Piece.turned(self, steps: Int) -> Piece {
@@ -95,6 +102,8 @@ pub fn Piece.turned(self, steps: Int) -> Piece {
 pub fn Piece.flipped(self) -> Piece { @refaced(Facing { is_flipped: true }) }
 
 fn Piece.refaced(self, change: Facing) -> Piece {
+  claim result.pivot() == @pivot() and result.kind == @kind
+
   Piece { ..self, facing: @lattice().combine(@facing, change) }.centered_on(@pivot())
 }
 
