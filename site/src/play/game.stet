@@ -55,6 +55,7 @@ pub type Game {
   // What's selected or held is a tile on the board, and a held piece stays the kind that it was.
   claim if @selected is some(id) { @board.tiles.has(id) }
   claim if @grip is some(held) { is_kind_of(@board, held.tile, held.piece) }
+  // Nothing swaps the puzzle for another.
   claim every method {
     identical(@puzzle, old @puzzle) and identical(@mat, old @mat)
   }
@@ -76,15 +77,29 @@ pub fn Game.new(puzzle: Puzzle) -> Game {
 
 pub fn Game.selected_tile(self) -> Tile? { @board.tiles.get(try @selected) }
 
-pub fn Game.score(self) -> Int? { @puzzle.score(@board) }
+pub fn Game.score(self) -> Int? {
+  claim (result is not none)
+    == every cell: Cell { @board.layers_on(cell) == Int(@puzzle.target.has(cell)) }
+  claim if result is some(splits) { splits == @board.splits }
+
+  @puzzle.score(@board)
+}
 
 // The placed tiles from the bottom up. Small ones lie on top, so that none can be buried.
 pub fn Game.layers(self) -> List<Int> {
+  claim every id: Int { result.has(id) == (@board.tiles.get(id)?.is_placed == true) }
+
   @board.ids_where(tile => tile.is_placed).sorted_by(id => -@board.tile(id).kind().area())
 }
 
 // The tile that shows on one of the tray's piles.
 pub fn Game.top_of(self, kind: Kind) -> Int? {
+  claim (result is none)
+    == every _, tile in @board.tiles { tile.is_placed or tile.piece.kind != kind }
+  claim if result is some(id) {
+    @board.tiles.get(id) is some(tile) and not tile.is_placed and tile.piece.kind == kind
+  }
+
   pile = @board.in_tray(kind)
   if @selected is some(id) and pile.has(id) { id } else { pile.first() }
 }
@@ -124,6 +139,9 @@ pub fn Game.refusal(self, command: Command) -> Refusal? {
     (result is none) == (@selected is some(id) and has_partners(@board, id))
   }
 
+  claim if command == :undo { (result is none) == (@history.past.size > 0) }
+  claim if command == :redo { (result is none) == (@history.future.size > 0) }
+
   is_possible = match command {
     :undo => @history.can_undo()
     :redo => @history.can_redo()
@@ -152,12 +170,7 @@ fn Game.refusal_for_tile(self, command: Command) -> Refusal? {
 
 pub fn Game.run(edit self, command: Command) {
   spec is_obeyed = (old @grip)?.is_dragging != true and (old self).refusal(command) is none
-  claim if not is_obeyed {
-    identical(@board, old @board) and identical(@history, old @history)
-  }
-
-  claim if is_obeyed { is_done(command, old self, self) }
-
+  claim if is_obeyed { is_done(command, old self, self) } else { is_untouched(old self, self) }
   claim command == :undo or can_be_undone(old self, self)
 
   // A piece in the air can be turned, flipped or let go, and nothing else can change under it.
