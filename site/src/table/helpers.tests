@@ -1,5 +1,9 @@
-import test_tabs { BrowserTab, css }
-import ../rules/piece { Piece }
+import test_tabs { BrowserTab, css, wait }
+import ../drawing/paths
+import ../play/game { Command, Game }
+import ../play/helpers { pieces }
+import ../rules/levels { Level }
+import ../rules/piece { Kind, Piece, larger }
 
 // Splits, par and bare cells.
 pub fn figures(tab: BrowserTab) -> List<Text> { tab.texts(css(".score dd")) }
@@ -12,9 +16,8 @@ pub fn press_keys(tab: BrowserTab, keys: Str) {
   for key in keys.words() { tab.press(key) }
 }
 
-// The pile of a piece's kind.
-pub fn pile_of(piece: Piece) -> Text {
-  css(".pile[aria-label*='{piece.kind.scale.name} {piece.kind.family.name}']")
+fn pile_of(kind: Kind) -> Text {
+  css(".pile[aria-label*='{kind.scale.name} {kind.family.name}']")
 }
 
 // Picks up the top of a pile, and holds it over a spot on the mat.
@@ -22,4 +25,91 @@ pub fn carry(tab: BrowserTab, pile: Str, x: F64, y: F64) {
   tab.hover(pile)
   tab.pointer_down()
   tab.point_at(css("#mat"), x, y)
+}
+
+fn parent_of(kind: Kind) -> Kind {
+  Kind { ..kind, scale: larger(kind.scale) else panic("there's nothing left to split") }
+}
+
+// Splits bigger pieces until there's one of this kind in the tray.
+fn stock_up(tab: BrowserTab, kind: Kind) {
+  if not tab.name_of(pile_of(kind)).starts_with("0") { return }
+  stock_up(tab, parent_of(kind))
+  tab.press_in(pile_of(parent_of(kind)), "enter")
+  tab.press("s")
+}
+
+// Plays a solution by the tray, the keys and the mouse.
+pub fn solve(tab: BrowserTab, solution: Str) {
+  for piece in pieces(solution) {
+    stock_up(tab, piece.kind)
+    spot = piece.lattice().spot(piece.pivot())
+    carry(tab, pile_of(piece.kind), spot.x, spot.y)
+    turns = "r ".repeat(piece.lattice().turns - 1)
+    for key in "{turns} f {turns}".words() {
+      if tab.attribute(css(".shadow"), "d") == paths.outline(piece) { break }
+      tab.press(key)
+    }
+
+    tab.pointer_up()
+  }
+}
+
+// The key that brings a piece nearer to where it should be, and the command that it should run.
+fn next_key(piece: Piece, wanted: Piece) -> (Str, Command)? {
+  (at, goal) = (piece.pivot(), wanted.pivot())
+  if piece.facing.is_flipped != wanted.facing.is_flipped { return ("f", :flip) }
+  if piece.facing != wanted.facing { return ("r", :turn) }
+  if at.y != goal.y {
+    return if at.y < goal.y { ("down", :down) } else { ("up", :up) }
+  }
+
+  if at.x != goal.x {
+    return if at.x < goal.x { ("right", :right) } else { ("left", :left) }
+  }
+
+  none
+}
+
+// Plays a solution by the keyboard alone. A game is played beside it, to know where pieces are.
+pub fn solve_by_keys(tab: BrowserTab, level: Level, solution: Str) {
+  var game = Game(level.puzzle())
+  for wanted in pieces(solution) {
+    choose(tab, edit game, wanted.kind)
+    tab.press("p")
+    game.run(:place)
+    while game.selected_tile() is some(tile)
+        and next_key(tile.piece, wanted) is some((key, command)) {
+      tab.press(key)
+      game.run(command)
+    }
+  }
+}
+
+// Selects a piece from the tray, after splitting a bigger one if there's none.
+fn choose(tab: BrowserTab, edit game: Game, kind: Kind) {
+  if game.top_of(kind) is none {
+    choose(tab, edit game, parent_of(kind))
+    tab.press("s")
+    game.run(:split)
+  }
+
+  tab.press_in(pile_of(kind), "enter")
+  game.select(game.top_of(kind))
+}
+
+// Points at both ends of each piece, and expects that the browser has drawn one of its kind there.
+pub fn expect_drawn(tab: BrowserTab, solution: Str) {
+  tab.set_reduced_motion(true)
+  wait(1s)
+  for piece in pieces(solution) {
+    cells = piece.cells().sorted_by(cell => (cell.x, cell.y))
+    for cell in [cells[0], cells[cells.size - 1]] {
+      spot = piece.lattice().center(cell)
+      tab.point_at(css("#mat"), spot.x, spot.y)
+      expect tab.count(
+        css(".placed:hover .family-{piece.kind.family.name}.scale-{piece.kind.scale.name}")
+      ) == 1
+    }
+  }
 }

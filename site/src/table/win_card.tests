@@ -1,39 +1,9 @@
-import test_tabs { BrowserTab, css, open_tab }
-import ../drawing/paths
-import ../play/helpers { pieces }
+import test_tabs { css, open_tab }
 import ../rules/records { better_solution }
 import ../rules/solutions { par_solution }
+import ./helpers { coach, expect_drawn, figures, solve, solve_by_keys }
 
 with test_tabs
-
-// Plays a solution that's written largest first, by the tray, the keys and the mouse.
-fn solve(tab: BrowserTab, solution: Str) {
-  for piece in pieces(solution) {
-    pile = css(".pile:nth-child({Int(piece.kind.scale) + 1})")
-    if tab.name_of(pile).starts_with("0") {
-      if tab.name_of(css(".pile:nth-child(2)")).starts_with("0") {
-        tab.press_in(css(".pile:nth-child(1)"), "enter")
-        tab.press("s")
-      }
-
-      if piece.kind.scale == :small {
-        tab.press_in(css(".pile:nth-child(2)"), "enter")
-        tab.press("s")
-      }
-    }
-
-    spot = piece.lattice().spot(piece.pivot())
-    tab.hover(pile)
-    tab.pointer_down()
-    tab.point_at(css("#mat"), spot.x, spot.y)
-    for key in "r r r r r f r r r r r".words() {
-      if tab.attribute(css(".shadow"), "d") == paths.outline(piece) { break }
-      tab.press(key)
-    }
-
-    tab.pointer_up()
-  }
-}
 
 test "par is recognized, and a needless split goes over it" {
   set_time_limit(120s)
@@ -56,4 +26,26 @@ test "beating par is recognized, until the last piece is taken back" {
   expect tab.texts(css(".win :is(h2, p)")) == ["You beat par!", "It took 3 splits, and par is 4."]
   tab.click("Undo")
   expect tab.count(css(".win")) == 0
+}
+
+test "a level that needs flips can be won, and par that can be beaten says so" {
+  set_time_limit(120s)
+  tab = open_tab("/play/whirlwind")
+  solve(tab, par_solution(:whirlwind))
+  expect tab.texts(css(".win :is(h2, p)"))
+    == ["Right on par", "It took 5 splits, and par is 5.", "There's a way with fewer."]
+  expect coach(tab) == "Every cell is covered exactly once."
+  expect_drawn(tab, par_solution(:whirlwind))
+}
+
+test "the last level is won by the keyboard alone, with both its families, and leads back to the gallery" {
+  set_time_limit(400s)
+  tab = open_tab("/play/hand_of_hands")
+  solution = better_solution(:hand_of_hands) else ""
+  solve_by_keys(tab, :hand_of_hands, solution)
+  expect tab.texts(css(".win :is(h2, p)")) == ["You beat par!", "It took 24 splits, and par is 25."]
+  expect figures(tab) == ["24", "25", "0"]
+  expect ["boot", "mitten"].map(family => tab.count(css(".placed .family-{family}"))) == [32, 47]
+  tab.click("See all the puzzles")
+  expect tab.address() == "/"
 }
