@@ -24,6 +24,26 @@ test "undo, redo and starting over are each one step" {
   expect play(:duck, [:select_next, :split, :merge, :undo]).board.splits == 1
 }
 
+test "each command moves a placed piece its own way" {
+  start = play(:castle, [:select_next, :place]).board.placed()[0]
+  (command, expected) = each(
+    (Command.turn, start.turned(1)),
+    (Command.turn_back, start.turned(3)),
+    (Command.flip, start.flipped()),
+    (Command.left, start.moved(Point { x: -1 })),
+    (Command.right, start.moved(Point { x: 1 })),
+    (Command.up, start.moved(Point { y: -1 })),
+    (Command.down, start.moved(Point { y: 1 })),
+    (Command.place, start),
+  )
+  expect play(:castle, [:select_next, :place, command]).board.placed() == [expected]
+}
+
+test "an arrow stops a piece at the edge of the mat" {
+  game = play(:duck, [Command.select_next, :place] + List.filled(30, Command.left))
+  expect game.board.placed().map(piece => piece.pivot().x) == [-1]
+}
+
 test "the arrows go straight down the triangular lattice, and back" {
   start = play(:star, [:select_next, :place]).board.placed()[0]
   expect play(:star, [:select_next, :place, :down, :down]).board.placed()

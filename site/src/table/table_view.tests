@@ -1,4 +1,4 @@
-import test_tabs { css, open_tab }
+import test_tabs { BrowserTab, css, open_tab }
 import ../drawing/paths { area_of }
 import ./helpers { coach, figures, piles, press_keys }
 
@@ -45,6 +45,98 @@ test "the keys place a piece, and the cells that stick out are striped" {
   expect figures(tab) == ["0", "3", "48"]
   tab.click("Put back")
   expect figures(tab) == ["0", "3", "96"] and tab.count(css(".placed")) == 0
+}
+
+// What's striped, which tells apart the ways that a large boot can lie in the middle of the key.
+fn stripes_after(keys: Str) -> Text {
+  tab = open_tab("/play/door_key")
+  press_keys(tab, "n p {keys}")
+  tab.attribute(css(".faults"), "d") else ""
+}
+
+test "Shift+R turns the other way from R, and F is neither" {
+  expect Set.of(["", "r", "shift+r", "f"].map(stripes_after)).size == 4
+  expect stripes_after("shift+r") == stripes_after("r r r")
+}
+
+test "the Turn, Flip and Place buttons do what their keys do" {
+  (label, key) = each(("Turn", "r"), ("Flip", "f"))
+  tab = open_tab("/play/door_key")
+  tab.click("3 large boots")
+  tab.click("Place")
+  tab.click(label)
+  expect tab.attribute(css(".faults"), "d") == stripes_after(key)
+}
+
+test "Backspace puts a piece back, and the undo and redo keys go back and forth" {
+  tab = open_tab("/play/duck")
+  press_keys(tab, "n p down down left")
+  for (keys, bare, in_tray) in [
+    ("backspace", "96", "×2 ×0 ×0"),
+    ("ctrl+z", "48", "×1 ×0 ×0"),
+    ("ctrl+shift+z", "96", "×2 ×0 ×0"),
+    ("ctrl+z s backspace", "60", "×1 ×1 ×0"),
+  ] {
+    press_keys(tab, keys)
+    expect figures(tab)[2] == bare and piles(tab) == in_tray
+  }
+
+  // A new move has taken the place of the one that was undone.
+  press_keys(tab, "ctrl+shift+z")
+  expect coach(tab) == "There's nothing to change."
+}
+
+fn dimmed(tab: BrowserTab) -> Text { tab.texts(css("button[aria-disabled='true']")).join(", ") }
+
+test "just the buttons that can't be used are dimmed, and starting over can be undone" {
+  tab = open_tab("/play/duck")
+  expect dimmed(tab) == "Undo, Redo, Start over, Turn, Flip, Split, Merge, Place"
+  press_keys(tab, "n p")
+  expect dimmed(tab) == "Redo, Merge"
+  press_keys(tab, "s s")
+  expect dimmed(tab) == "Redo, Split"
+  tab.click("Start over")
+  expect figures(tab) == ["0", "3", "96"] and piles(tab) == "×2 ×0 ×0"
+  tab.click("Undo")
+  expect figures(tab)[0] == "2" and tab.count(css(".placed")) == 7
+  tab.click("Redo")
+  expect figures(tab)[0] == "0" and tab.count(css(".placed")) == 0
+}
+
+test "a merge says whether it joined in place, or took pieces off the mat" {
+  tab = open_tab("/play/duck")
+  press_keys(tab, "n p down down left s m")
+  expect coach(tab) == "Merged into 1 large chair. You get a split back."
+  expect figures(tab) == ["0", "3", "48"] and piles(tab) == "×1 ×0 ×0"
+  press_keys(tab, "s backspace m")
+  expect coach(tab) == "Merged into 1 large chair in the tray, using 3 from the mat."
+  expect figures(tab) == ["0", "3", "96"] and piles(tab) == "×2 ×0 ×0"
+}
+
+test "each family has its own piles, and a merge never mixes them" {
+  tab = open_tab("/play/hand_of_hands")
+  expect figures(tab) == ["0", "25", "528"] and piles(tab) == "×2 ×0 ×0 ×5 ×0 ×0"
+  for pile in ["2 large boots", "5 large mittens"] {
+    tab.click(pile)
+    expect tab.attribute(css(".pile[aria-pressed='true']"), "aria-label") == pile
+    press_keys(tab, "s s")
+  }
+
+  tab.click("3 medium boots")
+  press_keys(tab, "m")
+  expect coach(tab) == "A merge takes four matching pieces, and you have 3."
+  tab.click("4 small boots")
+  press_keys(tab, "m")
+  expect piles(tab) == "×1 ×4 ×0 ×4 ×3 ×4"
+  expect tab.is_visible("16 pieces, and always 528 cells in all")
+}
+
+test "the count of splits is marked once it's over par" {
+  tab = open_tab("/play/duck")
+  press_keys(tab, "n s s escape n s")
+  expect figures(tab)[0] == "3" and tab.count(css(".over")) == 0
+  press_keys(tab, "s")
+  expect tab.texts(css(".over")) == ["4"]
 }
 
 test "an address that's no level says so" {
