@@ -1,4 +1,7 @@
 import test_tabs { css, open_tab }
+import ../drawing/paths { area_of }
+import ../play/helpers { pieces }
+import ../rules/solutions { par_solution }
 
 with test_tabs
 
@@ -9,4 +12,49 @@ test "the gallery lists every level under its family, with its par" {
   expect tab.texts(css(".chapter:nth-of-type(2) strong")) == ["Star", "Sailboat", "Fox"]
   expect tab.texts(css(".chapter:nth-of-type(2) small")) == ["Par 3", "Par 4", "Par 5"]
   expect tab.count(css(".level")) == 16
+}
+
+test "the first picture is the hand of hands, filled by its par solution" {
+  tab = open_tab("/")
+  expect area_of(tab.attribute(css(".hero .silhouette"), "d") else "", :square) == 528
+  solution = pieces(par_solution(:hand_of_hands))
+  expect tab.count(css(".hero .face")) == solution.size
+  for piece in solution {
+    kind = ".family-{piece.kind.family.name}.scale-{piece.kind.scale.name}"
+    expect tab.count(css(".hero {kind}[d='{paths.outline(piece)}']")) == 1
+  }
+}
+
+test "each card shows its own silhouette with no pieces, and leads to its level" {
+  tab = open_tab("/")
+  for level in Level.all {
+    (card, puzzle) = (".level[href='/play/{level.name}']", level.puzzle())
+    expect tab.texts(css("{card} strong")) == [level.title]
+    expect tab.attribute(css("{card} .silhouette"), "d")
+      == paths.region(puzzle.lattice, puzzle.target)
+  }
+
+  expect tab.count(css(".level .face")) == 0
+}
+
+test "each family is shown cut into four, with one of those cut again" {
+  tab = open_tab("/")
+  for family in Family.all {
+    picture = "[aria-label='How a {family.name} splits'] .family-{family.name}"
+    expect ["medium", "small"].map(scale => tab.count(css("{picture}.scale-{scale}"))) == [4, 4]
+  }
+}
+
+test "the gallery fits any window, and its picture shows the whole hand" {
+  tab = open_tab("/")
+  width = each(320, 390, 768, 1280)
+  tab.resize(width, 800)
+  expect not tab.overflows_horizontally(css("html"))
+  boxes = tab.bounding_boxes(css("h1, h2, a, .hero svg"))
+  for i, box in boxes { expect not boxes[..i].any(other => other.overlaps(box)) }
+
+  (frame, hand) = (tab.bounding_box(css(".hero svg")), tab.bounding_box(css(".hero .silhouette")))
+  expect frame.width >= 280.0 and hand.width >= 0.8 * frame.width
+  expect frame.x < hand.x and hand.x + hand.width < frame.x + frame.width
+  expect frame.y < hand.y and hand.y + hand.height < frame.y + frame.height
 }

@@ -1,0 +1,70 @@
+import test_tabs { BoundingBox, BrowserTab, css, open_blank_tab }
+import ../rules/records { better_solution }
+import ../table/helpers { figures, piles, solve_by_keys }
+
+with test_tabs
+
+fn open_on_phone(address: Str, width: Int, height: Int) -> BrowserTab {
+  tab = open_blank_tab()
+  tab.add_touch_screen()
+  tab.resize(width, height)
+  tab.visit(address)
+  tab
+}
+
+// Expects each of these parts to be wholly in the window, and clear of the others.
+fn expect_laid_out(tab: BrowserTab, parts: Str, width: Int, height: Int) {
+  expect not tab.overflows_horizontally(css("html"))
+  boxes = tab.bounding_boxes(css(parts))
+  for i, box in boxes {
+    expect box.x >= 0.0 and box.x + box.width <= F64(width)
+    expect box.y >= 0.0 and box.y + box.height <= F64(height)
+    expect not boxes[..i].any(other => other.overlaps(box))
+  }
+}
+
+fn shorter_side(box: BoundingBox) -> F64 { min(box.width, box.height) }
+
+test "the mat and every control fit on a screen of any size, without scrolling" {
+  (width, height) = each((320, 568), (390, 800), (568, 320), (844, 390), (768, 1024), (1280, 800))
+  tab = open_on_phone("/play/{each("duck", "hand_of_hands")}", width, height)
+
+  // The smallest phone keeps its mat large, so the end of the advice has to be scrolled to.
+  advice = if width == 320 { "" } else { ", .coach" }
+  expect_laid_out(tab, "h1, a, button, #mat, .score{advice}", width, height)
+  expect tab.bounding_box(css(".coach")).y < F64(height)
+  expect tab.bounding_boxes(css(".pile, .tools button")).all(box => shorter_side(box) >= 40.0)
+
+  // A pointer's place on the mat is worked out as if it's square.
+  mat = tab.bounding_box(css("#mat"))
+  expect (mat.width - mat.height).abs() < 1.0
+  expect mat.width >= F64(min(width, height)) * if width == 768 { 0.45 } else { 0.7 }
+}
+
+test "on a phone, a piece that's dragged from the tray is held above the finger" {
+  tab = open_on_phone("/play/duck", 390, 800)
+  tab.finger_down("2 large chairs", 40.0, 30.0)
+
+  // The duck's body is at 6, 8, and a cell is about 22 pixels wide.
+  tab.finger_move(css("#mat"), 6.0, 10.0)
+  expect tab.count(css(".shadow.fits")) == 1
+  tab.finger_up()
+  expect figures(tab) == ["0", "3", "48"] and piles(tab) == "×1 ×0 ×0"
+}
+
+test "on the smallest phone, in the dark, a win's words and link show beside the filled mat" {
+  set_time_limit(120s)
+  (width, height) = each((320, 568), (568, 320))
+  tab = open_on_phone("/play/sailboat", width, height)
+  tab.set_dark_mode(true)
+  solve_by_keys(tab, :sailboat, better_solution(:sailboat) else "")
+  expect tab.texts(css(".win.golden h2")) == ["You beat par!"]
+  expect_laid_out(tab, "#mat, .score, .win > *", width, height)
+  tab.tap("Next: Fox")
+  expect figures(tab) == ["0", "5", "240"]
+}
+
+test "random clicks and keys never break a level" {
+  set_time_limit(120s)
+  open_on_phone("/play/hand_of_hands", 390, 800).run_random_steps(60)
+}
