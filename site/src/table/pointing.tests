@@ -84,3 +84,68 @@ test "a second finger doesn't take over a drag, and an interrupted drag changes 
   tab.finger_up()
   expect figures(tab)[2] == "64"
 }
+
+test "a piece in the air leaves its place, follows the pointer, and has a shadow only on the mat" {
+  tab = duck_with_body()
+  tab.pointer_down()
+  tab.point_at(mat, 9.3, 4.4)
+  expect tab.count(css(".placed")) == 0
+  expect tab.name_of(mat) == "The mat, with 96 cells of the silhouette bare"
+  expect tab.count(css(".shadow")) == 1 and tab.count(css(".shadow.fits")) == 0
+
+  // It was picked up 0.7 to the left of its middle and 0.4 below, and it's 8 cells wide.
+  tab.set_reduced_motion(true)
+  wait(1s)
+  (duck, held) = (tab.bounding_box(css(".silhouette")), tab.bounding_box(css(".held .face")))
+  cell = duck.width / 14.0
+  expect [held.x - duck.x, held.y - duck.y].map(length => (length / cell).round()) == [6.0, 0.0]
+
+  tab.point_at(mat, 17.0, 5.0)
+  expect tab.count(css(".shadow")) == 0 and tab.count(css(".held")) == 1
+}
+
+test "a tap may wander a few pixels, and further with a finger, and still turn a piece" {
+  // A cell is about 42 pixels wide.
+  (is_finger, wander, bare) = each((false, 0.06, "56"), (false, 0.17, "48"), (true, 0.17, "56"))
+  tab = duck_with_body()
+  if is_finger {
+    tab.finger_down(mat, 3.0, 5.0)
+    tab.finger_move(mat, 3.0 + wander, 5.0)
+    tab.finger_up()
+  } else {
+    tab.point_at(mat, 3.0, 5.0)
+    tab.pointer_down()
+    tab.point_at(mat, 3.0 + wander, 5.0)
+    tab.pointer_up()
+  }
+
+  expect figures(tab)[2] == bare
+}
+
+test "the right button doesn't turn a piece, on the mat or in the tray" {
+  tab = duck_with_body()
+  tab.point_at(mat, 3.0, 5.0)
+  tab.right_click(mat)
+  tab.right_click("1 large chair")
+  expect figures(tab)[2] == "48" and tab.count(css(".selection")) == 1
+}
+
+test "an interrupted drag from the tray leaves the piece there" {
+  tab = open_tab("/play/duck")
+  tab.finger_down("2 large chairs", 40.0, 30.0)
+  tab.finger_move(mat, 6.0, 8.0)
+  expect tab.count(css(".held")) == 1
+  tab.cancel_touch()
+  expect tab.count(css(".held")) == 0 and piles(tab) == "×2 ×0 ×0"
+}
+
+test "a second tap on a pile turns the piece that it shows" {
+  tab = open_tab("/play/duck")
+  var drawn = List<Text?>()
+  for _ in 0..5 {
+    tab.click("2 large chairs")
+    drawn.push(tab.attribute(css(".pile[aria-pressed='true'] .piece"), "style"))
+  }
+
+  expect Set.of(drawn).size == 4 and drawn[4] == drawn[0]
+}

@@ -47,6 +47,21 @@ test "the keys place a piece, and the cells that stick out are striped" {
   expect figures(tab) == ["0", "3", "96"] and tab.count(css(".placed")) == 0
 }
 
+test "the advice and the outline follow what's selected" {
+  tab = open_tab("/play/duck")
+  for (keys, advice, outlines) in [
+    ("", "Drag pieces from the tray to fill the dark shape.", 0),
+    ("n", "Drag it onto the mat, or tap where it should go.", 0),
+    ("p down down left", "That fits.", 1),
+    ("escape", "Drag pieces from the tray to fill the dark shape.", 0),
+  ] {
+    press_keys(tab, keys)
+    expect coach(tab).starts_with(advice) and tab.count(css(".selection")) == outlines
+  }
+
+  expect tab.name_of(css("#mat")) == "The mat, with 48 cells of the silhouette bare"
+}
+
 // What's striped, which tells apart the ways that a large boot can lie in the middle of the key.
 fn stripes_after(keys: Str) -> Text {
   tab = open_tab("/play/door_key")

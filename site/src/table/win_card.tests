@@ -10,6 +10,7 @@ test "par is recognized, and a needless split goes over it" {
   tab = open_tab("/play/duck")
   solve(tab, par_solution(:duck))
   expect tab.texts(css(".win :is(h2, p)")) == ["Right on par", "It took 3 splits, and par is 3."]
+  expect tab.count(css(".golden")) == 0
   tab.point_at(css("#mat"), 3.0, 9.0)
   tab.pointer_down()
   tab.pointer_up()
@@ -24,6 +25,7 @@ test "beating par is recognized, until the last piece is taken back" {
   tab = open_tab("/play/sailboat")
   solve(tab, better_solution(:sailboat) else "")
   expect tab.texts(css(".win :is(h2, p)")) == ["You beat par!", "It took 3 splits, and par is 4."]
+  expect tab.count(css(".golden")) == 1
   tab.click("Undo")
   expect tab.count(css(".win")) == 0
 }
