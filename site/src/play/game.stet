@@ -367,6 +367,15 @@ fn Game.merge(edit self, id: Int) {
   is_placed = merger.result.is_placed and @mat.holds(piece)
   @history.record(@board)
   @selected = @board.merge(merger.ids, Tile { piece, is_placed })
+
+  // The new tile is the one that was planned, and every other was there before.
+  prove @selected is some(joined) and @board.tiles.get(joined) == Tile { piece, is_placed }
+  prove every other, tile in @board.tiles {
+    other == @selected or old @board.tiles.get(other) == tile
+  }
+
+  prove is_in_play(old @board, @puzzle, @mat)
+
   @outcome = :merged(piece.kind, if is_placed { 0 } else { on_mat })
 }
 

@@ -118,10 +118,5 @@ proof fn covers_are_one_size(one: [Cell], another: [Cell], target: [Cell]) {
 
   claim one.size == another.size
 
-  prove every cell: Cell { one.count_of(cell) == one.count(other => other == cell) }
-  prove every cell: Cell {
-    another.count_of(cell) == another.count(other => other == cell)
-  }
-
   prove is_permutation(one, another)
 }
