@@ -212,14 +212,18 @@ spec fn is_done(command: Command, before: Game, after: Game) -> Bool {
   match command {
     :split => after.board.splits == before.board.splits + 1 and is_used_up(before, after)
     :merge => after.board.splits == before.board.splits - 1 and is_used_up(before, after)
-    :undo =>
-      is_last(before.history.past, after.board) and is_last(after.history.future, before.board)
-    :redo => is_last(before.history.future, after.board)
+    :undo => is_step_back(before, after)
+    :redo => is_step_back(after, before)
     :start_over => after.board.splits == 0
       and every _, tile in after.board.tiles { not tile.is_placed }
     :select_next | :deselect => identical(after.board, before.board)
     else => before.selected is some(id) and moves_only(id, before.board, after.board)
   }
+}
+
+spec fn is_step_back(later: Game, earlier: Game) -> Bool {
+  identical(later.history.past, earlier.history.past + [earlier.board])
+    and identical(earlier.history.future, later.history.future + [later.board])
 }
 
 spec fn is_used_up(before: Game, after: Game) -> Bool {
@@ -358,6 +362,14 @@ fn Game.merge(edit self, id: Int) {
   proved require @grip is none and has_partners(@board, id)
   claim @board.splits == old @board.splits - 1 and not @board.tiles.has(id)
   claim is_last(@history.past, old @board)
+
+  // The merge that's made is the one that was planned, and its result is selected.
+  claim plan_merge(old @board, id) is some(plan)
+    and @selected_tile() == Tile {
+      piece: plan.result.piece,
+      is_placed: plan.result.is_placed and @mat.holds(plan.result.piece),
+    }
+    and every part in plan.ids { not @board.tiles.has(part) }
 
   merger = plan_merge(@board, id) else ruled_out()
   on_mat = merger.ids.count(part => @board.tile(part).is_placed)
