@@ -24,6 +24,12 @@ test "undo, redo and starting over are each one step" {
   expect play(:duck, [:select_next, :split, :merge, :undo]).board.splits == 1
 }
 
+test "there's nothing to start over from, once the pieces are back as they were dealt" {
+  there_and_back: List<Command> = each([:place, :put_back], [:split, :merge])
+  game = play(:duck, [Command.select_next] + there_and_back + [:turn, :undo, :start_over])
+  expect game.outcome == :refused(:nothing_to_do) and game.refusal(:redo) is none
+}
+
 test "each command moves a placed piece its own way" {
   start = play(:castle, [:select_next, :place]).board.placed()[0]
   (command, expected) = each(

@@ -149,3 +149,14 @@ test "a second tap on a pile turns the piece that it shows" {
 
   expect Set.of(drawn).size == 4 and drawn[4] == drawn[0]
 }
+
+test "a click that slips on a pile isn't a move, so Redo still works" {
+  tab = duck_with_body()
+  tab.click("Undo")
+  tab.point_at("2 large chairs", 30.0, 30.0)
+  tab.pointer_down()
+  tab.point_at("2 large chairs", 36.0, 30.0)
+  tab.pointer_up()
+  tab.click("Redo")
+  expect figures(tab)[2] == "48"
+}
