@@ -1,6 +1,6 @@
 // A puzzle being played: its board, the piece that's selected, and what can be undone.
 import ../rules/board { Board, Tile }
-import ../rules/lattice { Cell, Point }
+import ../rules/lattice { Cell, Facing, Point }
 import ../rules/mat { Mat }
 import ../rules/piece { Kind, Piece }
 import ../rules/puzzle { Puzzle }
@@ -141,6 +141,11 @@ pub fn Game.refusal(self, command: Command) -> Refusal? {
 
   claim if command == :undo { (result is none) == (@history.past.size > 0) }
   claim if command == :redo { (result is none) == (@history.future.size > 0) }
+  claim if command == :start_over {
+    (result is none) == any _, tile in @board.tiles {
+      tile.is_placed or tile.piece.kind.scale != :large or tile.piece.facing != Facing {}
+    }
+  }
 
   is_possible = match command {
     :undo => @history.can_undo()
@@ -171,7 +176,7 @@ fn Game.refusal_for_tile(self, command: Command) -> Refusal? {
 pub fn Game.run(edit self, command: Command) {
   spec is_obeyed = (old @grip)?.is_dragging != true and (old self).refusal(command) is none
   claim if is_obeyed { is_done(command, old self, self) } else { is_untouched(old self, self) }
-  claim command == :undo or can_be_undone(old self, self)
+  claim command is :undo | :redo or is_recorded(old self, self)
 
   // A piece in the air can be turned, flipped or let go, and nothing else can change under it.
   if edit @grip is some(held) and held.is_dragging and command != :deselect {
@@ -235,13 +240,29 @@ pub spec fn is_untouched(before: Game, after: Game) -> Bool {
   identical(after.board, before.board) and identical(after.history, before.history)
 }
 
-// If the board has changed, one undo will bring back the board as it was.
-pub spec fn can_be_undone(before: Game, after: Game) -> Bool {
-  after.board == before.board or is_last(after.history.past, before.board)
+// A change that a player can see is one more step to undo. Anything else leaves the steps alone, so
+// that it can't cost them their Redo.
+pub spec fn is_recorded(before: Game, after: Game) -> Bool {
+  if every id: Int {
+    seen(after.board.tiles.get(id)) == seen(before.board.tiles.get(id))
+  } {
+    is_untouched(before, after)
+  } else {
+    has_new_step(before, after)
+  }
 }
 
-spec fn is_last(boards: [Board], board: Board) -> Bool {
-  boards.last() is some(last) and identical(last, board)
+// A tile in the tray shows its kind and its facing, but not its position.
+spec fn seen(found: Tile?) -> Tile? {
+  tile = try found
+  if tile.is_placed { tile } else { Tile { piece: Piece { ..tile.piece, at: Point {} } } }
+}
+
+// The board from before is the newest step, and the 999 before it are kept.
+spec fn has_new_step(before: Game, after: Game) -> Bool {
+  earlier = before.history.past
+  identical(after.history.past, earlier[Int(earlier.size >= 1000)..] + [before.board])
+    and after.history.future.is_empty()
 }
 
 // One tile may lie differently, but it's the same kind, and the others and the score are the same.
@@ -269,7 +290,7 @@ fn Game.run_on_tile(edit self, id: Int, command: Command) {
     else => moves_only(id, old @board, @board)
   }
 
-  claim can_be_undone(old self, self)
+  claim is_recorded(old self, self)
 
   tile = @board.tile(id)
   match command {
@@ -304,7 +325,7 @@ fn step_for(command: Command, piece: Piece) -> Point {
 pub fn Game.lay(edit self, id: Int, piece: Piece) {
   proved require is_kind_of(@board, id, piece)
   claim @board.tiles.get(id) == Tile { piece, is_placed: @mat.holds(piece) }
-  claim moves_only(id, old @board, @board) and can_be_undone(old self, self)
+  claim moves_only(id, old @board, @board) and is_recorded(old self, self)
 
   if not @mat.holds(piece) { return @put_back(id, piece) }
   @arrange(id, Tile { piece, is_placed: true }, :placed)
@@ -314,7 +335,7 @@ fn Game.put_back(edit self, id: Int, piece: Piece) { @arrange(id, Tile { piece }
 
 fn Game.reface(edit self, id: Int, piece: Piece) {
   proved require is_kind_of(@board, id, piece) and piece.pivot() == @board.tiles[id].piece.pivot()
-  claim moves_only(id, old @board, @board) and can_be_undone(old self, self)
+  claim moves_only(id, old @board, @board) and is_recorded(old self, self)
 
   @arrange(id, Tile { ..@board.tile(id), piece }, :turned)
 }
@@ -323,7 +344,7 @@ fn Game.arrange(edit self, id: Int, place: Tile, outcome: Outcome) {
   proved require not place.is_placed
     or (is_kind_of(@board, id, place.piece) and @mat.holds(place.piece))
   claim if is_kind_of(old @board, id, place.piece) { @board.tiles.get(id) == place }
-  claim moves_only(id, old @board, @board) and can_be_undone(old self, self)
+  claim moves_only(id, old @board, @board) and is_recorded(old self, self)
 
   before = copy @board
   @board.arrange(id, place)
@@ -334,7 +355,7 @@ fn Game.arrange(edit self, id: Int, place: Tile, outcome: Outcome) {
 fn Game.split(edit self, id: Int) {
   proved require @grip is none and can_split(@board, id)
   claim @board.splits == old @board.splits + 1 and not @board.tiles.has(id)
-  claim is_last(@history.past, old @board)
+  claim has_new_step(old self, self)
 
   @history.record(@board)
   ids = @board.split(id) else ruled_out()
@@ -361,7 +382,7 @@ fn Game.split(edit self, id: Int) {
 fn Game.merge(edit self, id: Int) {
   proved require @grip is none and has_partners(@board, id)
   claim @board.splits == old @board.splits - 1 and not @board.tiles.has(id)
-  claim is_last(@history.past, old @board)
+  claim has_new_step(old self, self)
 
   // The merge that's made is the one that was planned, and its result is selected.
   claim plan_merge(old @board, id) is some(plan)

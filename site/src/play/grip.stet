@@ -2,7 +2,7 @@
 // interrupted has nothing to take back.
 import ../rules/lattice { Spot }
 import ../rules/piece { Kind, Piece }
-import ./game { Game, can_be_undone, is_untouched, moves_only }
+import ./game { Game, is_recorded, is_untouched, moves_only }
 import ./landing { landing }
 
 // `slack` is how far it may wander during a tap, or miss a piece by.
@@ -84,7 +84,7 @@ pub fn release(edit game: Game, pointer_id: Int) {
     is_untouched(old game, game)
   }
 
-  claim can_be_undone(old game, game)
+  claim is_recorded(old game, game)
 
   held = let_go(edit game, pointer_id) else return
   if held.is_dragging {
