@@ -150,7 +150,7 @@ pub fn Game.refusal(self, command: Command) -> Refusal? {
   is_possible = match command {
     :undo => @history.can_undo()
     :redo => @history.can_redo()
-    :start_over => @board != @puzzle.start()
+    :start_over => @board.tiles.any((_, tile) => not tile.is_as_dealt())
     :select_next | :deselect => true
     else => return @refusal_for_tile(command)
   }
@@ -324,14 +324,18 @@ fn step_for(command: Command, piece: Piece) -> Point {
 // Puts a tile on the mat, or in the tray if that place is off the mat.
 pub fn Game.lay(edit self, id: Int, piece: Piece) {
   proved require is_kind_of(@board, id, piece)
-  claim @board.tiles.get(id) == Tile { piece, is_placed: @mat.holds(piece) }
+  claim seen(@board.tiles.get(id)) == seen(Tile { piece, is_placed: @mat.holds(piece) })
   claim moves_only(id, old @board, @board) and is_recorded(old self, self)
 
   if not @mat.holds(piece) { return @put_back(id, piece) }
   @arrange(id, Tile { piece, is_placed: true }, :placed)
 }
 
-fn Game.put_back(edit self, id: Int, piece: Piece) { @arrange(id, Tile { piece }, :put_back) }
+fn Game.put_back(edit self, id: Int, piece: Piece) {
+  proved require is_kind_of(@board, id, piece)
+
+  @arrange(id, Tile { piece }, :put_back)
+}
 
 fn Game.reface(edit self, id: Int, piece: Piece) {
   proved require is_kind_of(@board, id, piece) and piece.pivot() == @board.tiles[id].piece.pivot()
@@ -341,15 +345,15 @@ fn Game.reface(edit self, id: Int, piece: Piece) {
 }
 
 fn Game.arrange(edit self, id: Int, place: Tile, outcome: Outcome) {
-  proved require not place.is_placed
-    or (is_kind_of(@board, id, place.piece) and @mat.holds(place.piece))
-  claim if is_kind_of(old @board, id, place.piece) { @board.tiles.get(id) == place }
+  proved require is_kind_of(@board, id, place.piece)
+  proved require not place.is_placed or @mat.holds(place.piece)
+  claim seen(@board.tiles.get(id)) == seen(place)
   claim moves_only(id, old @board, @board) and is_recorded(old self, self)
 
-  before = copy @board
-  @board.arrange(id, place)
-  if @board != before { @history.record(before) }
   @outcome = outcome
+  if @board.tile(id).looks_like(place) { return }
+  @history.record(@board)
+  @board.arrange(id, place)
 }
 
 fn Game.split(edit self, id: Int) {

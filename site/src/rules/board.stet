@@ -1,13 +1,22 @@
 // The pieces that a player owns, and the only ways to change them.
 import ./coverage { cells_under }
 import ./family { Family }
-import ./lattice { Cell }
+import ./lattice { Cell, Facing }
 import ./piece { Kind, Piece, larger }
 
-// A tile that isn't placed is in the tray, where its position means nothing.
+// A tile that isn't placed is in the tray, where its position doesn't show.
 pub data Tile { piece: Piece, is_placed: Bool = false }
 
 pub fn Tile.kind(self) -> Kind { @piece.kind }
+
+pub fn Tile.looks_like(self, other: Tile) -> Bool {
+  if @is_placed or other.is_placed { return self == other }
+  @kind() == other.kind() and @piece.facing == other.piece.facing
+}
+
+pub fn Tile.is_as_dealt(self) -> Bool {
+  not @is_placed and @kind().scale == :large and @piece.facing == Facing {}
+}
 
 fn Tile.with_kind(self, kind: Kind) -> Tile { Tile { ..self, piece: Piece { ..@piece, kind } } }
 
@@ -44,6 +53,7 @@ spec fn parts_of(family: Family, tile: Tile) -> Int {
 pub fn Board.new(stock: [Family]) -> Board {
   claim result.stock == stock and result.splits == 0
   claim every _, tile in result.tiles { tile.piece.kind.scale == :large and not tile.is_placed }
+  claim every _, tile in result.tiles { tile.piece.facing == Facing {} }
 
   var board = Board {}
   for family in stock { board.deal(family) }

@@ -2,7 +2,7 @@
 import ./board { Board, Tile, spare_area }
 import ./coverage { Coverage, cells_under, covers_exactly }
 import ./family { Family }
-import ./lattice { Cell, Lattice }
+import ./lattice { Cell, Facing, Lattice }
 import ./piece { Kind, Piece, larger }
 
 pub type Puzzle {
@@ -54,6 +54,7 @@ pub fn Puzzle.par(self) -> Int { @solved.splits }
 pub fn Puzzle.start(self) -> Board {
   claim result.stock == @solved.stock and result.splits == 0
   claim every _, tile in result.tiles { tile.piece.kind.scale == :large and not tile.is_placed }
+  claim every _, tile in result.tiles { tile.piece.facing == Facing {} }
 
   Board(@solved.stock)
 }
