@@ -215,8 +215,8 @@ pub fn Game.run(edit self, command: Command) {
 // What each command does to the board.
 spec fn is_done(command: Command, before: Game, after: Game) -> Bool {
   match command {
-    :split => after.board.splits == before.board.splits + 1 and is_used_up(before, after)
-    :merge => after.board.splits == before.board.splits - 1 and is_used_up(before, after)
+    :split => before.selected is some(id) and splits_only(id, before.board, after.board)
+    :merge => before.selected is some(id) and merges_only(id, before.board, after.board)
     :undo => is_step_back(before, after)
     :redo => is_step_back(after, before)
     :start_over => after.board.splits == 0
@@ -231,8 +231,19 @@ spec fn is_step_back(later: Game, earlier: Game) -> Bool {
     and identical(earlier.history.future, later.history.future + [later.board])
 }
 
-spec fn is_used_up(before: Game, after: Game) -> Bool {
-  before.selected is some(id) and not after.board.tiles.has(id)
+// The tile is used up, and every other lies as it did.
+spec fn splits_only(id: Int, before: Board, after: Board) -> Bool {
+  after.splits == before.splits + 1
+    and not after.tiles.has(id)
+    and every other, tile in before.tiles { other == id or after.tiles.get(other) == tile }
+}
+
+// The tile and the partners that were planned for it are used up, and every other lies as it did.
+spec fn merges_only(id: Int, before: Board, after: Board) -> Bool {
+  after.splits == before.splits - 1
+    and not after.tiles.has(id)
+    and plan_merge(before, id) is some(plan)
+    and every other, tile in before.tiles { plan.ids.has(other) or after.tiles.get(other) == tile }
 }
 
 // The board is the same, and so is what undo and redo would do.
@@ -285,8 +296,8 @@ fn Game.run_on_tile(edit self, id: Int, command: Command) {
   proved require if command == :split { can_split(@board, id) }
   proved require if command == :merge { has_partners(@board, id) }
   claim match command {
-    :split => @board.splits == old @board.splits + 1 and not @board.tiles.has(id)
-    :merge => @board.splits == old @board.splits - 1 and not @board.tiles.has(id)
+    :split => splits_only(id, old @board, @board)
+    :merge => merges_only(id, old @board, @board)
     else => moves_only(id, old @board, @board)
   }
 
@@ -358,7 +369,7 @@ fn Game.arrange(edit self, id: Int, place: Tile, outcome: Outcome) {
 
 fn Game.split(edit self, id: Int) {
   proved require @grip is none and can_split(@board, id)
-  claim @board.splits == old @board.splits + 1 and not @board.tiles.has(id)
+  claim splits_only(id, old @board, @board)
   claim has_new_step(old self, self)
 
   @history.record(@board)
@@ -375,6 +386,8 @@ fn Game.split(edit self, id: Int) {
       not tile.is_placed or ids[done..].has(other) or @mat.holds(tile.piece)
     }
 
+    invariant splits_only(id, old @board, @board)
+
     piece = @board.tile(part).piece
     if not @mat.holds(piece) { @board.arrange(part, Tile { piece }) }
   }
@@ -385,7 +398,7 @@ fn Game.split(edit self, id: Int) {
 
 fn Game.merge(edit self, id: Int) {
   proved require @grip is none and has_partners(@board, id)
-  claim @board.splits == old @board.splits - 1 and not @board.tiles.has(id)
+  claim merges_only(id, old @board, @board)
   claim has_new_step(old self, self)
 
   // The merge that's made is the one that was planned, and its result is selected.
