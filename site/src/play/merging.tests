@@ -5,14 +5,16 @@ import ../rules/piece { Scale }
 import ./game { lifted }
 import ./helpers { pieces }
 
-// Eight medium boots, with ids 2 to 9, of which the first few are placed.
-fn boots(placed: Str) -> Board {
-  var board = Board([:boot, :boot])
+// Eight medium pieces, with ids 2 to 9, of which the first few are placed.
+fn eight_mediums(placed: [Piece]) -> Board {
+  var board = Board(List.filled(2, placed[0].kind.family))
   _ = board.split(0)
   _ = board.split(1)
-  for i, piece in pieces("boot {placed}") { board.arrange(2 + i, Tile { piece, is_placed: true }) }
+  for i, piece in placed { board.arrange(2 + i, Tile { piece, is_placed: true }) }
   board
 }
+
+fn boots(placed: Str) -> Board { eight_mediums(pieces("boot {placed}")) }
 
 test "four that make a bigger one join where they lie, however they make it" {
   board = boots(each("M0@0,2 M1@6,8 M2@4,6 M3@2,12", "M0f@4,2 M1f@2,8 M2f@0,6 M3f@6,12"))
@@ -23,6 +25,12 @@ test "four that make a bigger one join where they lie, however they make it" {
 test "otherwise partners come from the tray first, and then from nearby" {
   merger = plan_merge(boots("M0@0,0 M0@50,0 M0@10,0 M0@40,0 M0@30,0 M0@20,0"), 2)
   expect merger?.ids.sorted() == [2, 4, 8, 9] and merger?.result.is_placed == false
+}
+
+test "nearby means as it looks, though the triangular lattice leans" {
+  // The fourth is 6 away, and the fifth nearly 7.
+  boats = pieces("boat M0@0,0 M0@5,0 M0@-5,0 M0@6,-6 M0@4,4 M0@20,0 M0@30,0 M0@40,0")
+  expect plan_merge(eight_mediums(boats), 2)?.ids.sorted() == [2, 3, 4, 5]
 }
 
 test "three aren't enough" {
