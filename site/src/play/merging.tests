@@ -33,6 +33,23 @@ test "nearby means as it looks, though the triangular lattice leans" {
   expect plan_merge(eight_mediums(boats), 2)?.ids.sorted() == [2, 3, 4, 5]
 }
 
+test "no piece is lifted for a merge while a nearer one is left" (places: [(i8, i8); 8]) {
+  piece = Piece { kind: Kind { family: each(Family.all), scale: :medium } }
+  board = eight_mediums(places.map(((x, y)) => piece.moved(Point { x, y })))
+  merger = plan_merge(board, 2) else panic("eight are enough")
+  if merger.result.is_placed { return }
+  for taken in merger.ids {
+    for left in board.tiles.keys().filter(id => not merger.ids.has(id)) {
+      expect drawn_distance(board, 2, taken) < drawn_distance(board, 2, left) + 0.000001
+    }
+  }
+}
+
+fn drawn_distance(board: Board, one: Int, another: Int) -> F64 {
+  (from, to) = (board.tile(one).piece, board.tile(another).piece)
+  from.lattice().spot(from.pivot()).distance_to(to.lattice().spot(to.pivot()))
+}
+
 test "three aren't enough" {
   var board = Board([:boot])
   _ = board.split(0)
