@@ -48,7 +48,7 @@ spec fn is_in_place(board: Board, merger: Merger) -> Bool {
 
 fn reluctance(partner: Tile, chosen: Tile) -> (Bool, Int) {
   gap = partner.piece.pivot().minus(chosen.piece.pivot())
-  (partner.is_placed, gap.x * gap.x + gap.y * gap.y)
+  (partner.is_placed, chosen.piece.lattice().squared_length(gap))
 }
 
 // Boots and mittens can make a bigger one in more ways than the one that they're split by, so this

@@ -66,6 +66,10 @@ pub fn Lattice.face(self, point: Point, facing: Facing) -> Point {
   faced
 }
 
+pub fn Lattice.squared_length(self, step: Point) -> Int {
+  step.x * step.x + step.y * step.y + if self == :triangular { step.x * step.y } else { 0 }
+}
+
 pub fn Lattice.face_cell(self, cell: Cell, facing: Facing) -> Cell {
   center = @face(Point { x: cell.x, y: cell.y }, facing)
   Cell { x: center.x, y: center.y }
