@@ -83,6 +83,13 @@ test "the Turn, Flip and Place buttons do what their keys do" {
   expect tab.attribute(css(".faults"), "d") == stripes_after(key)
 }
 
+test "Flip's icon has its mirror upright, since a piece flips from left to right" {
+  strokes = open_tab("/play/duck").attribute(css("[data-tip='Flip'] path"), "d") else ""
+
+  // The icon is 24 wide, and the mirror is a dashed line through its middle.
+  expect strokes.contains("M12 2v2") and not strokes.contains("12H2")
+}
+
 test "Backspace puts a piece back, and the undo and redo keys go back and forth" {
   tab = open_tab("/play/duck")
   press_keys(tab, "n p down down left")
