@@ -42,7 +42,7 @@ pub view PieceTools(edit game: Game) {
 
   <div class="tools" role="group" aria-label="The selected piece">
     <CommandButton game={edit @game} command={:turn} icon={icons.rotate_cw}/>
-    <CommandButton game={edit @game} command={:flip} icon={icons.flip_horizontal_2}/>
+    <CommandButton game={edit @game} command={:flip} icon={icons.flip_vertical_2}/>
     <CommandButton game={edit @game} command={:split} icon={icons.scissors}/>
     <CommandButton game={edit @game} command={:merge} icon={icons.shrink}/>
     <CommandButton
