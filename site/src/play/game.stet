@@ -75,6 +75,18 @@ pub fn Game.new(puzzle: Puzzle) -> Game {
   Game { puzzle, mat: Mat.around(puzzle.lattice, puzzle.target), board: puzzle.start() }
 }
 
+// A game that goes on from these tiles, if a player could have left them so.
+pub fn Game.resumed(puzzle: Puzzle, tiles: [Tile]) -> Game? {
+  claim if result is some(game) {
+    identical(game.puzzle, puzzle) and game.board.listed() == tiles
+  }
+
+  mat = Mat.around(puzzle.lattice, puzzle.target)
+  board = try puzzle.rebuild(tiles)
+  if board.tiles.any((_, tile) => tile.is_placed and not mat.holds(tile.piece)) { return none }
+  Game { puzzle, mat, board }
+}
+
 pub fn Game.selected_tile(self) -> Tile? { @board.tiles.get(try @selected) }
 
 pub fn Game.score(self) -> Int? {

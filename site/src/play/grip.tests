@@ -6,6 +6,7 @@ import ../rules/records { better_solution }
 import ../rules/solutions { par_solution }
 import ./game { Command }
 import ./helpers { pieces }
+import ./snapshot { Snapshot }
 
 fn pointer_at(spot: Spot, id: Int = 1) -> Pointer { Pointer { id, spot, slack: 0.2 } }
 
@@ -145,4 +146,15 @@ test "no mix of drags and commands loses a piece, and undo retraces it" (seed: u
     expect game.board.placed().all(piece => game.mat.holds(piece))
     expect game.selected is none or game.selected_tile() is not none
   }
+}
+
+test "any game can be resumed from its snapshot" (seed: u32) {
+  var rng = random.new(seed)
+  var game = Game(Level.all[rng.below(Level.all.size)].puzzle())
+  for _ in 0..300 { take_step(edit game, random_step(edit rng, game)) }
+  resumed = Snapshot(game.board).resume(game.puzzle) else panic("it was a real game")
+  expect resumed.board.splits == game.board.splits
+  expect resumed.layers().map(id => resumed.board.tile(id))
+    == game.layers().map(id => game.board.tile(id))
+  expect Snapshot(resumed.board) == Snapshot(game.board)
 }

@@ -179,6 +179,12 @@ pub spec fn can_merge(tiles: Map<Int, Tile>, ids: [Int; 4]) -> Bool {
 
 pub fn Board.tile(self, id: Int) -> Tile { @tiles.get(id) else panic("there's no such tile") }
 
+// Every tile, by kind and then oldest first. That's all that a player can tell about a board.
+pub fn Board.listed(self) -> List<Tile> {
+  oldest_first = @ids_where(_ => true).map(id => @tile(id))
+  oldest_first.sorted_by(tile => (Int(tile.kind().family), Int(tile.kind().scale)))
+}
+
 // The pieces that are on the mat.
 pub fn Board.placed(self) -> List<Piece> {
   // Each is listed once for every tile that lies just so, and nothing from the tray is.

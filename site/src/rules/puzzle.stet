@@ -43,6 +43,8 @@ fn stock_for(solution: [Piece]) -> List<Family> {
 
 // Finds a piece of this kind in the tray, and splits a bigger one if there's none.
 fn cut_out(edit board: Board, kind: Kind) -> Int? {
+  claim board.stock == (old board).stock
+
   if board.in_tray(kind).first() is some(id) { return id }
   parent = try cut_out(edit board, Kind { ..kind, scale: try larger(kind.scale) })
   (try board.split(parent))[0]
@@ -57,6 +59,24 @@ pub fn Puzzle.start(self) -> Board {
   claim every _, tile in result.tiles { tile.piece.facing == Facing {} }
 
   Board(@solved.stock)
+}
+
+// Makes a board again from its list of tiles, by splitting the starting pieces. It's none unless
+// they can be cut into just those tiles.
+pub fn Puzzle.rebuild(self, tiles: [Tile]) -> Board? {
+  claim if result is some(board) { board.stock == @solved.stock and board.listed() == tiles }
+
+  var board = @start(), ids = List<Int>()
+  for tile in tiles {
+    id = try cut_out(edit board, tile.kind())
+
+    // Each waits on the mat, so that it isn't taken from the tray twice.
+    board.arrange(id, Tile { ..tile, is_placed: true })
+    ids.push(id)
+  }
+
+  for i, id in ids { board.arrange(id, tiles[i]) }
+  if board.listed() == tiles { board } else { none }
 }
 
 pub fn Puzzle.coverage(self, board: Board) -> Coverage {

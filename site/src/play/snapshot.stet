@@ -1,0 +1,53 @@
+// A board as it's saved. It has no score, since that's counted again as the pieces are cut.
+import json { Json }
+import ../rules/board { Board, Tile }
+import ../rules/family { Family }
+import ../rules/lattice { Facing, Point, Turns }
+import ../rules/piece { Kind, Piece, Scale }
+import ../rules/puzzle { Puzzle }
+import ./game { Game }
+
+pub data Snapshot { tiles: List<SavedTile> }
+Snapshot is Json
+
+// A position has only 32 bits, so that no saved text can make the sums on it overflow.
+pub data SavedTile {
+  family: Family,
+  scale: Scale,
+  turns: Turns,
+  is_flipped: Bool,
+  x: i32,
+  y: i32,
+  is_placed: Bool,
+}
+
+SavedTile is Json
+
+pub fn Snapshot.new(board: Board) -> Snapshot { Snapshot { tiles: board.listed().map(save) } }
+
+pub fn Snapshot.resume(self, puzzle: Puzzle) -> Game? { Game.resumed(puzzle, @tiles.map(load)) }
+
+fn save(tile: Tile) -> SavedTile {
+  claim load(result) == tile
+
+  Piece { kind, facing, at } = tile.piece
+  SavedTile {
+    family: kind.family,
+    scale: kind.scale,
+    turns: facing.turns,
+    is_flipped: facing.is_flipped,
+    x: i32(at.x),
+    y: i32(at.y),
+    is_placed: tile.is_placed,
+  }
+}
+
+fn load(saved: SavedTile) -> Tile {
+  piece = Piece {
+    kind: Kind { family: saved.family, scale: saved.scale },
+    facing: Facing { turns: saved.turns, is_flipped: saved.is_flipped },
+    at: Point { x: saved.x, y: saved.y },
+  }
+
+  Tile { piece, is_placed: saved.is_placed }
+}
