@@ -27,6 +27,12 @@ pub fn Snapshot.new(board: Board) -> Snapshot { Snapshot { tiles: board.listed()
 
 pub fn Snapshot.resume(self, puzzle: Puzzle) -> Game? { Game.resumed(puzzle, @tiles.map(load)) }
 
+// Saved text may come from another version of the page, or have been changed by hand.
+pub fn read(text: Str, puzzle: Puzzle) -> Snapshot? {
+  saved = try json.try_decode<Snapshot>(text)
+  if saved.resume(puzzle) is none { none } else { saved }
+}
+
 fn save(tile: Tile) -> SavedTile {
   claim load(result) == tile
 

@@ -1,8 +1,10 @@
 // Everything that's on the screen while a puzzle is played.
 import icons { Icon }
+import storage
 import widgets/shortcuts
 import widgets/tooltips
 import ../play/game { Game }
+import ../play/snapshot { Snapshot }
 import ../rules/puzzle { Puzzle }
 import ../words
 import ./commands { CommandButton, PieceTools }
@@ -11,10 +13,32 @@ import ./score { AreaBar, Score }
 import ./tray { Tray }
 import ./win_card { WinCard }
 
-// `children` is what the player is offered after a win.
-pub view TableView(title: Str, puzzle: Puzzle, can_be_beaten: Bool, children: view()) {
-  var game = Game(puzzle)
+// The board is saved under `name`. `children` is what the player is offered after a win.
+pub view TableView(name: Str, title: Str, puzzle: Puzzle, can_be_beaten: Bool, children: view()) {
+  // Another tab's move replaces the game, so that Undo here can't erase it.
+  live saved = storage.slot(
+    "board.{name}",
+    Snapshot(puzzle.start()),
+    from_text: text => snapshot.read(text, puzzle),
+    on.outside_change: @game = saved_game(),
+  )
+
+  var game = saved_game()
   var listener = shortcuts.Listener()
+  live board = @game.board
+
+  fn saved_game() -> Game {
+    @saved.value.resume(puzzle) else panic("it was checked as it was read")
+  }
+
+  task save {
+    restart on @board
+
+    // A tab that was frozen may have missed a whole game, which its next move mustn't replace.
+    @saved.read_again()
+    latest = Snapshot(@board)
+    if latest != @saved.value { @saved.set(latest) }
+  }
 
   <main
     class="table"

@@ -64,7 +64,8 @@ test "the advice and the outline follow what's selected" {
 
 // What's striped, which tells apart the ways that a large boot can lie in the middle of the key.
 fn stripes_after(keys: Str) -> Text {
-  tab = open_tab("/play/door_key")
+  tab = open_tab("/play/door_key", browser: "for comparing")
+  tab.click("Start over")
   press_keys(tab, "n p {keys}")
   tab.attribute(css(".faults"), "d") else ""
 }
