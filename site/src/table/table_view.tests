@@ -1,4 +1,4 @@
-import test_tabs { BrowserTab, css, open_tab }
+import test_tabs { BrowserTab, css, open_tab, role }
 import ../drawing/paths { area_of }
 import ./helpers { coach, figures, piles, press_keys }
 
@@ -107,6 +107,17 @@ test "Backspace puts a piece back, and the undo and redo keys go back and forth"
   // A new move has taken the place of the one that was undone.
   press_keys(tab, "ctrl+shift+z")
   expect coach(tab) == "There's nothing to change."
+}
+
+test "the page says how to select and move a piece without a mouse" {
+  tab = open_tab("/play/duck")
+  tab.press_in("Keys", "enter")
+  expect tab.has_text(role(:dialog), "Select the next piece")
+  expect tab.has_text(role(:dialog), "Move left")
+
+  // The game waits while they're read, and hears the keys again afterward.
+  press_keys(tab, "n s escape n p")
+  expect tab.count(role(:dialog)) == 0 and figures(tab)[0] == "0" and piles(tab) == "×1 ×0 ×0"
 }
 
 fn dimmed(tab: BrowserTab) -> Text { tab.texts(css("button[aria-disabled='true']")).join(", ") }
