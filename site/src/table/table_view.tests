@@ -1,5 +1,7 @@
 import test_tabs { BrowserTab, css, open_tab, role }
 import ../drawing/paths { area_of }
+import ../play/game { Command }
+import ./commands
 import ./helpers { coach, figures, piles, press_keys }
 
 with test_tabs
@@ -118,6 +120,17 @@ test "the page says how to select and move a piece without a mouse" {
   // The game waits while they're read, and hears the keys again afterward.
   press_keys(tab, "n s escape n p")
   expect tab.count(role(:dialog)) == 0 and figures(tab)[0] == "0" and piles(tab) == "×1 ×0 ×0"
+}
+
+test "every command has a key that the page lists, or a button" {
+  tab = open_tab("/play/duck")
+  buttons = tab.texts(css("button"))
+  if buttons.has("Keys") { tab.click("Keys") }
+  listed = tab.texts(css("dialog dt"))
+  for command in Command.all {
+    entry = commands.keys.first_where(key => key.id == command) else panic("it has no name")
+    expect if entry.keys == "" { buttons.has(entry.label) } else { listed.has(entry.label) }
+  }
 }
 
 fn dimmed(tab: BrowserTab) -> Text { tab.texts(css("button[aria-disabled='true']")).join(", ") }
