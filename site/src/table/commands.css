@@ -13,3 +13,8 @@ button[aria-disabled="true"] { opacity: 0.45; pointer-events: auto }
 }
 .tools button:not([aria-disabled="true"]):hover { border-color: var(--primary-text) }
 .tools :global(svg) { width: 1.35rem; height: 1.35rem; color: var(--primary-text) }
+
+/* A phone has no keys, and no room to spare. */
+@media (hover: none) and (max-width: 46rem) {
+  .keys { display: none }
+}

@@ -1,5 +1,6 @@
 // The commands' names and keys, and the buttons that run them.
 import icons { Icon }
+import widgets/dialog
 import widgets/shortcuts
 import ../play/game { Command, Game }
 
@@ -35,6 +36,23 @@ pub view CommandButton(edit game: Game, command: Command, icon: icons.Drawing, .
     <Icon name={icon}/>
     <span>{entry.label}</span>
   </button>
+}
+
+// Some keys, such as N and the arrows, have no button whose tooltip could name them.
+pub view KeysButton() {
+  var is_open = false
+
+  <button class="ghost keys" data-tip="Keys" on.click={@is_open = true}>
+    <Icon name={icons.keyboard}/>
+    <span>"Keys"</span>
+  </button>
+  if @is_open {
+    <dialog.Dialog aria-label="The keys" on.close={@is_open = false}>
+      <h2 tabindex="-1" autofocus>"The keys"</h2>
+      <shortcuts.Sheet commands={keys}/>
+      <footer><button on.click={@is_open = false}>"Close"</button></footer>
+    </dialog.Dialog>
+  }
 }
 
 pub view PieceTools(edit game: Game) {

@@ -7,7 +7,7 @@ import ../play/game { Game }
 import ../play/snapshot { Snapshot }
 import ../rules/puzzle { Puzzle }
 import ../words
-import ./commands { CommandButton, PieceTools }
+import ./commands { CommandButton, KeysButton, PieceTools }
 import ./mat_view { MatView }
 import ./score { AreaBar, Score }
 import ./tray { Tray }
@@ -48,6 +48,7 @@ pub view TableView(name: Str, title: Str, puzzle: Puzzle, can_be_beaten: Bool, c
     <header>
       <a class="button ghost" href="/"><Icon name={icons.arrow_left}/><span>"Puzzles"</span></a>
       <h1>{title}</h1>
+      <KeysButton/>
       <CommandButton class="ghost" game={edit @game} command={:undo} icon={icons.undo_2}/>
       <CommandButton class="ghost" game={edit @game} command={:redo} icon={icons.redo_2}/>
       <CommandButton class="ghost" game={edit @game} command={:start_over} icon={icons.eraser}/>

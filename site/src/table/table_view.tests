@@ -125,7 +125,7 @@ test "the page says how to select and move a piece without a mouse" {
 test "every command has a key that the page lists, or a button" {
   tab = open_tab("/play/duck")
   buttons = tab.texts(css("button"))
-  if buttons.has("Keys") { tab.click("Keys") }
+  tab.click("Keys")
   listed = tab.texts(css("dialog dt"))
   for command in Command.all {
     entry = commands.keys.first_where(key => key.id == command) else panic("it has no name")
