@@ -28,11 +28,7 @@ fn shorter_side(box: BoundingBox) -> F64 { min(box.width, box.height) }
 test "the mat and every control fit on a screen of any size, without scrolling" {
   (width, height) = each((320, 568), (390, 800), (568, 320), (844, 390), (768, 1024), (1280, 800))
   tab = open_on_phone("/play/{each("duck", "hand_of_hands")}", width, height)
-
-  // The smallest phone keeps its mat large, so the end of the advice has to be scrolled to.
-  advice = if width == 320 { "" } else { ", .coach" }
-  expect_laid_out(tab, "h1, a, button, #mat, .score{advice}", width, height)
-  expect tab.bounding_box(css(".coach")).y < F64(height)
+  expect_laid_out(tab, "h1, a, button, #mat, .score, .coach", width, height)
   expect tab.bounding_boxes(css(".pile, .tools button")).all(box => shorter_side(box) >= 40.0)
 
   // A pointer's place on the mat is worked out as if it's square.
@@ -59,7 +55,7 @@ test "on the smallest phone, in the dark, a win's words and link show beside the
   tab.set_dark_mode(true)
   solve_by_keys(tab, :sailboat, better_solution(:sailboat) else "")
   expect tab.texts(css(".win.golden h2")) == ["You beat par!"]
-  expect_laid_out(tab, "#mat, .score, .win > *", width, height)
+  expect_laid_out(tab, "#mat, .score, .win", width, height)
   tab.tap("Next: Fox")
   expect figures(tab) == ["0", "5", "240"]
 }
