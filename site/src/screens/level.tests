@@ -1,4 +1,6 @@
+import json
 import test_tabs { BoundingBox, BrowserTab, css, open_blank_tab }
+import ../play/snapshot { Snapshot }
 import ../rules/records { better_solution }
 import ../table/helpers { figures, piles, solve_by_keys }
 
@@ -35,6 +37,31 @@ test "the mat and every control fit on a screen of any size, without scrolling" 
   mat = tab.bounding_box(css("#mat"))
   expect (mat.width - mat.height).abs() < 1.0
   expect mat.width >= F64(min(width, height)) * if width == 768 { 0.45 } else { 0.7 }
+}
+
+// Resizes the window through a range of widths and heights, on both sides of each change of layout.
+fn expect_to_fit_any_window(tab: BrowserTab, parts: Str) {
+  for width in [320, 375, 480, 568, 600, 736, 740, 960, 1280] {
+    for height in [320, 375, 545, 553, 585, 609, 641, 667, 800, 1024] {
+      if width < 568 and height < 545 { continue }
+      tab.resize(width, height)
+      expect_laid_out(tab, parts, width, height)
+    }
+  }
+}
+
+test "the advice is never cut off, whatever the window" {
+  set_time_limit(120s)
+  tab = open_on_phone("/play/{each("duck", "hand_of_hands")}", 390, 800)
+  expect_to_fit_any_window(tab, "h1, #mat, .score, .tray, .tools, .coach")
+}
+
+test "nor is the tallest win card" {
+  set_time_limit(120s)
+  tab = open_on_phone("/play/whirlwind", 390, 800)
+  tab.store(:local, "board.whirlwind", json.encode(Snapshot(Level.whirlwind.puzzle().solved)))
+  expect tab.is_visible("There's a way with fewer.")
+  expect_to_fit_any_window(tab, "h1, #mat, .score, .win")
 }
 
 test "on a phone, a piece that's dragged from the tray is held above the finger" {
