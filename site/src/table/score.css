@@ -10,7 +10,7 @@
 .bar span + span { box-shadow: inset 1px 0 var(--ink) }
 .area figcaption { margin-top: 0.35rem; color: var(--muted-foreground); font-size: 0.82rem; text-align: center }
 
-@media (max-width: 46rem) and (orientation: portrait), (max-height: 34rem) {
+@media (max-width: 46rem) and (orientation: portrait), (max-height: 39rem) {
   .score div { display: flex; gap: 0.4rem; align-items: baseline; justify-content: center }
   .score dd { font-size: 1.4rem }
   .area { order: 1 }

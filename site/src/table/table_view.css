@@ -17,12 +17,12 @@ h1 { flex: 1; margin: 0 0.5rem; font-size: 1.8rem; line-height: 1 }
 aside { display: flex; flex-direction: column; gap: 1rem; z-index: 1 }
 .coach { min-height: 3em; margin: 0; line-height: 1.45 }
 
-@media (max-width: 60rem), (max-height: 34rem) {
+@media (max-width: 60rem), (max-height: 39rem) {
   header :global(:is(a, button)) { padding-inline: 0.55rem }
   header :global(span) { position: absolute; width: 1px; overflow: hidden; clip-path: inset(50%) }
 }
 
-@media (max-width: 46rem) and (orientation: portrait), (max-height: 34rem) {
+@media (max-width: 46rem) and (orientation: portrait), (max-height: 39rem) {
   .table { --side: 19rem; gap: 0.4rem 1rem; padding: 0.3rem 0.6rem 0.6rem }
   h1 { margin: 0 0.2rem; font-size: 1.25rem }
   aside { gap: 0.5rem }
@@ -30,5 +30,10 @@ aside { display: flex; flex-direction: column; gap: 1rem; z-index: 1 }
 }
 
 @media (max-width: 46rem) and (orientation: portrait) {
-  .table { grid-template-columns: minmax(0, max(18rem, 100dvh - 17rem)); grid-template-rows: auto auto 1fr }
+  .table {
+    --mat-side: max(14rem, 100dvh - 19rem);
+    grid-template-columns: minmax(0, max(21rem, var(--mat-side)));
+    grid-template-rows: auto auto 1fr;
+  }
+  .table > :global(.mat) { width: min(100%, var(--mat-side)); margin-inline: auto }
 }

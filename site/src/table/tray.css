@@ -23,7 +23,7 @@
 .bare :global(.face) { fill: none; stroke: currentColor }
 .bare b { font-weight: normal; color: var(--muted-foreground) }
 
-@media (max-width: 46rem) and (orientation: portrait), (max-height: 34rem) {
+@media (max-width: 46rem) and (orientation: portrait), (max-height: 39rem) {
   .pile { padding: 0.35rem 0.25rem 0.2rem; gap: 0.1rem }
   .pile svg { max-width: 3.6rem }
   .mixed { grid-template-columns: repeat(6, minmax(0, 1fr)) }
