@@ -25,6 +25,14 @@ test "the first picture is the hand of hands, filled by its par solution" {
   }
 }
 
+test "no picture shows where a level's big pieces go, or fills as much as half of it" {
+  tab = open_tab("/")
+  expect tab.count(css(".thumbnail .face:not(.scale-small)")) == 0
+
+  // The hand of hands has 528 cells, and no small piece has more than 5.
+  expect 5 * tab.count(css(".thumbnail .face")) < 528 / 2
+}
+
 test "each card shows its own silhouette with no pieces, and leads to its level" {
   tab = open_tab("/")
   for level in Level.all {
