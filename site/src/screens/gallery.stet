@@ -1,7 +1,9 @@
 // The first screen, where a puzzle is chosen.
 import ../drawing/pictures { Dissection, Thumbnail }
 import ../rules/family { Family }
+import ../rules/lattice { Spot }
 import ../rules/levels { Level }
+import ../rules/piece { Piece }
 import ../words
 
 pub view Gallery() at "/" {
@@ -17,7 +19,7 @@ pub view Gallery() at "/" {
         </p>
         <a class="button primary" href="/play/duck">"Start with the duck"</a>
       </div>
-      <Thumbnail puzzle={@cover} pieces={@cover.solved.placed()}/>
+      <Thumbnail puzzle={@cover} pieces={@cover.solved.placed().filter(is_fingertip)}/>
     </header>
     for family in Family.all { <Chapter family={family}/> }
     <section class="chapter">
@@ -28,6 +30,12 @@ pub view Gallery() at "/" {
       <LevelCard level={:hand_of_hands}/>
     </section>
   </main>
+}
+
+// The cover fills just the tiny hands, so that it doesn't give the last level away.
+fn is_fingertip(piece: Piece) -> Bool {
+  palm = Spot { x: 19.5, y: 21.0 }
+  piece.lattice().spot(piece.pivot()).distance_to(palm) > 13.5
 }
 
 view Chapter(family: Family) {

@@ -14,15 +14,15 @@ test "the gallery lists every level under its family, with its par" {
   expect tab.count(css(".level")) == 16
 }
 
-test "the first picture is the hand of hands, filled by its par solution" {
+test "the first picture is the hand of hands, with its fingertips filled" {
   tab = open_tab("/")
   expect area_of(tab.attribute(css(".hero .silhouette"), "d") else "", :square) == 528
-  solution = pieces(par_solution(:hand_of_hands))
-  expect tab.count(css(".hero .face")) == solution.size
-  for piece in solution {
+  drawn = pieces(par_solution(:hand_of_hands)).count(piece => {
     kind = ".family-{piece.kind.family.name}.scale-{piece.kind.scale.name}"
-    expect tab.count(css(".hero {kind}[d='{paths.outline(piece)}']")) == 1
-  }
+    tab.count(css(".hero {kind}[d='{paths.outline(piece)}']")) == 1
+  })
+
+  expect drawn == 42 and tab.count(css(".hero .face")) == 42
 }
 
 test "no picture shows where a level's big pieces go, or fills as much as half of it" {
