@@ -1,4 +1,5 @@
 import ../rules/levels { Level }
+import ./game { Command }
 import ./helpers { pieces }
 
 fn on_mat(text: Str) -> Snapshot {
@@ -24,6 +25,21 @@ test "a snapshot can't add a piece, drop one, swap one or leave one off the mat"
   ] {
     expect on_mat(tiles).resume(duck) is none
   }
+}
+
+test "whatever is resumed can be played on and saved again, however far off its tray says it is" {
+  duck = Level.duck.puzzle()
+  var snapshot = on_mat("chair L0@2,4 M0@0,0 M0@0,0 M0@0,0 M0@0,0")
+  far: i32 = each(-2_147_483_648, -1_000_000, 1_000_000, 2_147_483_647)
+  snapshot.tiles[1] = SavedTile { ..snapshot.tiles[1], x: far, y: far, is_placed: false }
+  var game = snapshot.resume(duck) else {
+    expect Int(far).abs() > 1_000_000
+    return
+  }
+
+  game.select(game.top_of(Kind { family: :chair, scale: :medium }))
+  game.run(each(Command.all))
+  expect Snapshot(game.board).resume(duck) is not none
 }
 
 test "a snapshot with a damaged tile is refused, or else resumed just as it is" (
