@@ -10,7 +10,6 @@ import ./game { Game }
 pub data Snapshot { tiles: List<SavedTile> }
 Snapshot is Json
 
-// A position has only 32 bits, so that no saved text can make the sums on it overflow.
 pub data SavedTile {
   family: Family,
   scale: Scale,
@@ -25,7 +24,13 @@ SavedTile is Json
 
 pub fn Snapshot.new(board: Board) -> Snapshot { Snapshot { tiles: board.listed().map(save) } }
 
-pub fn Snapshot.resume(self, puzzle: Puzzle) -> Game? { Game.resumed(puzzle, @tiles.map(load)) }
+// Ten times as far as a drag can go, and far short of where the sums on a position would overflow.
+const max_position = 10_000_000
+
+pub fn Snapshot.resume(self, puzzle: Puzzle) -> Game? {
+  if @tiles.any(tile => max(Int(tile.x).abs(), Int(tile.y).abs()) > max_position) { return none }
+  Game.resumed(puzzle, @tiles.map(load))
+}
 
 // Saved text may come from another version of the page, or have been changed by hand.
 pub fn read(text: Str, puzzle: Puzzle) -> Snapshot? {
