@@ -400,8 +400,14 @@ fn Game.split(edit self, id: Int) {
 
     invariant splits_only(id, old @board, @board)
 
+    spec before = @board
     piece = @board.tile(part).piece
     if not @mat.holds(piece) { @board.arrange(part, Tile { piece }) }
+    prove not @board.tiles[part].is_placed or @mat.holds(@board.tiles[part].piece)
+    prove every other, tile in @board.tiles { other == part or before.tiles.get(other) == tile }
+    prove every other: Int {
+      ids[done..].has(other) == (other == part or ids[done + 1..].has(other))
+    }
   }
 
   @selected = ids[0]
