@@ -95,6 +95,17 @@ pub fn Lattice.corners(self, cell: Cell) -> List<Point> {
   steps.map(step => origin.plus(step))
 }
 
+// The cells that share a side with this one.
+pub fn Lattice.neighbors(self, cell: Cell) -> List<Cell> {
+  steps = match self {
+    :square => points([(6, 0), (0, 6), (-6, 0), (0, -6)])
+    :triangular if cell.x.floor_mod(sixths) == 2 => points([(2, 2), (-4, 2), (2, -4)])
+    :triangular => points([(-2, -2), (4, -2), (-2, 4)])
+  }
+
+  steps.map(step => Cell { x: cell.x + step.x, y: cell.y + step.y })
+}
+
 pub fn points(pairs: [(Int, Int)]) -> List<Point> { pairs.map(((x, y)) => Point { x, y }) }
 
 pub fn Lattice.spot(self, point: Point) -> Spot {

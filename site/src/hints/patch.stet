@@ -1,0 +1,88 @@
+// A connected part of what's bare, and the places where a piece could lie in it.
+import bitset { BitSet }
+import ../rules/lattice { Cell, Lattice }
+import ../rules/piece { Kind, Piece }
+
+// Cells are named by their positions in the patch. `rim` has those that touch the piece.
+pub data Place { piece: Piece, cells: BitSet, rim: List<Size> }
+
+// No piece can lie in two patches, so each can be filled by itself. The smallest comes first.
+pub fn patches(lattice: Lattice, bare: [Cell]) -> List<List<Cell>> {
+  var unseen = Set.of(bare), found = List<List<Cell>>()
+  for start in in_order(bare) {
+    if not unseen.swap_remove(start) { continue }
+    var patch: List<Cell> = [start], done = 0
+    while done < patch.size {
+      for next in lattice.neighbors(patch[done]) {
+        if unseen.swap_remove(next) { patch.push(next) }
+      }
+
+      done += 1
+    }
+
+    found.push(patch)
+  }
+
+  found.sorted_by(patch => patch.size)
+}
+
+fn in_order(cells: [Cell]) -> List<Cell> { cells.sorted_by(cell => (cell.y, cell.x)) }
+
+// Chairs and boats look the same in two facings, so pieces are compared by this.
+pub fn footprint(piece: Piece) -> List<Cell> { in_order(piece.cells()) }
+
+// Every different way that a piece of these kinds can lie in the patch.
+pub fn places_in(lattice: Lattice, patch: [Cell], kinds: [Kind]) -> List<Place> {
+  var numbers = Map<Cell, Size>()
+  for number, cell in patch { numbers[cell] = number }
+
+  var places = List<Place>()
+  for shape in kinds.filter(kind => kind.area() <= patch.size).flat_map(shapes_of) {
+    own = shape.cells()
+    rim = Set.of(own.flat_map(cell => lattice.neighbors(cell)).filter(cell => not own.has(cell)))
+    for anchor in patch {
+      step = own[0].step_to(anchor) else continue
+      if not own.all(cell => numbers.has(cell.moved(step))) { continue }
+      var place = Place { piece: shape.moved(step), cells: BitSet(), rim: [] }
+      for cell in own { place.cells.add(numbers[cell.moved(step)]) }
+      for cell in rim {
+        if numbers.get(cell.moved(step)) is some(number) { place.rim.push(number) }
+      }
+
+      places.push(place)
+    }
+  }
+
+  places
+}
+
+// A piece in each facing that looks different.
+fn shapes_of(kind: Kind) -> List<Piece> {
+  var seen = Set<List<Cell>>()
+  kind.family.lattice.facings().map(facing => Piece { kind, facing }).filter(piece => {
+    cells = footprint(piece)
+    seen.add(cells.map(cell => Cell { x: cell.x - cells[0].x, y: cell.y - cells[0].y }))
+  })
+}
+
+// Drops each place that would leave a cell beside it with no way to be covered, until there are no
+// more to drop. None of those is in any filling, and most dead ends are left with no places at all.
+pub fn prune(edit places: List<Place>, cell_count: Int) {
+  loop {
+    var over = List.filled(cell_count, List<Size>())
+    for index, place in places {
+      for cell in place.cells.iter() { over[cell].push(index) }
+    }
+
+    if over.any(indexes => indexes.is_empty()) { return places.clear() }
+    is_useful = places.map(place => {
+      place.rim.all(cell => over[cell].any(other => not places[other].cells.has_any(place.cells)))
+    })
+
+    if not is_useful.has(false) { return }
+    before = replace(edit places, [])
+    for index, place in take before {
+      if is_useful[index] { places.push(place) }
+    }
+  }
+}
