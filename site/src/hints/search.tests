@@ -1,14 +1,7 @@
 import random
-import ../play/helpers { pieces }
 import ../rules/coverage { cells_under }
 import ../rules/levels { Level }
-import ../rules/records { better_solution }
-import ../rules/solutions { par_solution }
-import ./positions { add_stray, area_in, with_hole }
-
-fn best_known(level: Level) -> List<Piece> {
-  pieces(better_solution(level) else par_solution(level))
-}
+import ./positions { add_stray, area_in, best_known, with_hole }
 
 // The score of what was found, which has to be a real win.
 fn score_of(puzzle: Puzzle, placed: [Piece], finding: Finding) -> Int? {

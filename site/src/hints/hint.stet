@@ -1,0 +1,147 @@
+// The one step that a stuck player should take next. It depends only on what's on the mat.
+import ../play/merging { plan_merge }
+import ../rules/board { Board }
+import ../rules/coverage { Coverage, cells_under }
+import ../rules/lattice { Cell }
+import ../rules/piece { Piece }
+import ../rules/puzzle { Puzzle }
+import ./patch { footprint }
+import ./search { Finding, search }
+
+// `splits` is the score of the win that the piece is part of.
+pub type Hint = put_back(id: Int, why: Trouble) | merge(ids: [Int; 4]) | lay(Piece, splits: Int)
+pub type Trouble = striped | dead_end | unsure
+
+// A search is never cut short with this few cells bare, or in a silhouette as small as Duck's.
+const always_settled = 60
+const duck_cells = 96
+
+// Otherwise these keep a hint well within two seconds. They count positions and not time, so that
+// any device gives the same hint. The second is shared by the pieces that might be put back.
+const sweep_limit = 30_000
+const trial_limit = 30_000
+
+// Each trial has to list the places for a piece, so there are fewer when more cells are bare.
+const trial_cells = 5000
+
+// The board hasn't won yet.
+export fn hint_for(puzzle: Puzzle, board: Board) -> Hint {
+  coverage = puzzle.coverage(board)
+  if not coverage.faults.is_empty() {
+    return :put_back(striped_piece(puzzle, board, coverage.faults), :striped)
+  }
+
+  if four_to_merge(board) is some(ids) { return :merge(ids) }
+  is_small = coverage.bare.size <= always_settled or puzzle.target.size <= duck_cells
+  match finish(puzzle, board.placed(), if is_small { none } else { sweep_limit }) {
+    :finished_by(missing) =>
+      :lay(next_to_lay(puzzle, missing), score_of(puzzle, board.placed() + missing))
+    :stuck(patch, is_certain) =>
+      :put_back(blocking_piece(puzzle, board, patch), if is_certain { :dead_end } else { :unsure })
+  }
+}
+
+// Par's own solution is used wherever it can be, so that hints don't give a better one away.
+fn finish(puzzle: Puzzle, placed: [Piece], limit: Int?) -> Finding {
+  par = puzzle.solved.placed()
+  laid = Set.of(placed.map(footprint))
+  missing = par.filter(piece => not laid.has(footprint(piece)))
+  if placed.size + missing.size == par.size { return :finished_by(missing) }
+  search(puzzle, placed, limit)
+}
+
+// The search isn't proved, so what it finds is played from the start before a score is named.
+fn score_of(puzzle: Puzzle, solution: [Piece]) -> Int {
+  played = Puzzle.solved_by(solution) else panic("a hint's win can't be played")
+  if played.solved.stock != puzzle.solved.stock { panic("a hint's win needs other pieces") }
+  puzzle.score(played.solved) else panic("a hint's win doesn't win")
+}
+
+// The largest. Of those, one that's no part of a piece of par's goes first, and a win under par
+// always has one. Otherwise a merge could leave only par's pieces, and hints would go back to par.
+fn next_to_lay(puzzle: Puzzle, missing: [Piece]) -> Piece {
+  par = puzzle.solved.placed().map(piece => (piece.kind.family, Set.of(piece.cells())))
+  first = missing.min_by(piece => {
+    cells = footprint(piece)
+    is_part = par.any(((family, whole)) => {
+      family == piece.kind.family and cells.all(cell => whole.has(cell))
+    })
+
+    (-piece.kind.scale.side, is_part, -piece.kind.area(), cells[0].y, cells[0].x)
+  })
+
+  first else panic("a bare cell needs a piece")
+}
+
+// The tiles on the mat, in an order that doesn't depend on when they were laid. Of two that lie
+// exactly alike, the one on top is first.
+fn on_mat(board: Board) -> List<Int> {
+  board
+    .ids_where(tile => tile.is_placed)
+    .sorted_by(id => (footprint(board.tile(id).piece).map(cell => (cell.y, cell.x)), -id))
+}
+
+// A piece can be in two such fours, so this prefers four that join whichever of them is selected.
+fn four_to_merge(board: Board) -> [Int; 4]? {
+  mergers = on_mat(board).filter_map(id => plan_merge(board, id))
+  fours = mergers.filter(merger => merger.result.is_placed).map(merger => merger.ids)
+  fours.first_where(ids => fours.count(other => other == ids) == 4) else try fours.first()
+}
+
+// The tiles that may be marked to go back.
+fn strays(puzzle: Puzzle, board: Board) -> List<Int> {
+  par = Set.of(puzzle.solved.placed().map(footprint))
+  laid = board.placed().map(footprint)
+  on_mat(board).filter(id => {
+    own = footprint(board.tile(id).piece)
+    not par.has(own) or laid.count(other => other == own) > 1
+  })
+}
+
+fn without(board: Board, id: Int) -> List<Piece> {
+  on_mat(board).filter(other => other != id).map(other => board.tile(other).piece)
+}
+
+// One whose removal clears every stripe, or else the one that has the most.
+fn striped_piece(puzzle: Puzzle, board: Board, faults: [Cell]) -> Int {
+  striped = Set.of(faults)
+  suspects = strays(puzzle, board)
+    .map(id => (id, board.tile(id).piece.cells().count(cell => striped.has(cell))))
+    .sorted_by(((_, stripes)) => -stripes)
+  clearing = suspects.filter(((id, stripes)) => {
+    stripes == faults.size and Coverage(cells_under(without(board, id)), puzzle.target).faults == []
+  })
+
+  if clearing.is_empty() {
+    suspects[0].0
+  } else {
+    best_to_lift(puzzle, board, clearing.map(c => c.0))
+  }
+}
+
+// Only a piece beside the patch can make a difference to it, so those are tried first.
+fn blocking_piece(puzzle: Puzzle, board: Board, patch: [Cell]) -> Int {
+  beside = Set.of(patch.flat_map(cell => puzzle.lattice.neighbors(cell)))
+  suspects = strays(puzzle, board)
+    .sorted_by(id => not board.tile(id).piece.cells().any(cell => beside.has(cell)))
+  best_to_lift(puzzle, board, suspects)
+}
+
+// The suspect whose removal leads to the best win, or else the first whose removal might lead to
+// one. A quick round rules most of them out, which leaves more time for the others.
+fn best_to_lift(puzzle: Puzzle, board: Board, suspects: [Int]) -> Int {
+  if suspects is [only] { return only }
+  most = trial_cells / max(puzzle.coverage(board).bare.size, 1)
+  var open: List<Int> = suspects[..min(suspects.size, most)]
+  for total in [trial_limit / 4, trial_limit] {
+    trials = open.map(id => (id, finish(puzzle, without(board, id), total / open.size)))
+    wins = trials.filter_map(((id, finding)) => {
+      if finding is :finished_by(missing) { (id, missing.size) } else { none }
+    })
+
+    if wins.min_by(((_, missing)) => missing) is some((id, _)) { return id }
+    open = trials.filter(((_, finding)) => finding is :stuck(_, false)).map(((id, _)) => id)
+  }
+
+  open.first() else suspects[0]
+}
