@@ -38,6 +38,7 @@ fn refusal(why: Refusal) -> Text {
     :too_large => "A large piece is as large as they get."
     :too_few(count) => "A merge takes four matching pieces, and you have {count}."
     :nothing_to_do => "There's nothing to change."
+    :already_won => "You've won, so there's nothing left to hint at."
   }
 }
 

@@ -1,4 +1,7 @@
 // A puzzle being played: its board, the piece that's selected, and what can be undone.
+import ../hints/hint { Hint }
+import ../hints/question { Question }
+import ../hints/supply { Supply }
 import ../rules/board { Board, Tile }
 import ../rules/lattice { Cell, Facing, Point }
 import ../rules/mat { Mat }
@@ -25,6 +28,7 @@ pub type Command =
   | undo
   | redo
   | start_over
+  | hint
 
 // The latest thing that happened, for the page to describe.
 pub type Outcome =
@@ -36,7 +40,13 @@ pub type Outcome =
   | merged(into: Kind, lifted: Int)
   | refused(Refusal)
 
-pub type Refusal = nothing_selected | too_small | too_large | too_few(count: Int) | nothing_to_do
+pub type Refusal =
+  | nothing_selected
+  | too_small
+  | too_large
+  | too_few(count: Int)
+  | nothing_to_do
+  | already_won
 
 pub type Game {
   pub readonly puzzle: Puzzle,
@@ -45,6 +55,7 @@ pub type Game {
   pub readonly selected: Int? = none,
   pub readonly outcome: Outcome = :quiet,
   pub readonly grip: Grip? = none,
+  pub readonly question: Question? = none,
   history: History = History(),
 }
   // The board is made from the puzzle's own starting pieces, and so is each that can be brought
@@ -97,11 +108,44 @@ pub fn Game.score(self) -> Int? {
   @puzzle.score(@board)
 }
 
-// The placed tiles from the bottom up. Small ones lie on top, so that none can be buried.
+pub fn Game.hint(self) -> Hint? { (try @question).answer }
+
+pub fn Game.marked_pile(self) -> Supply? { (try @question).supply_on(@board) }
+
+// The board that a hint has been asked for, until it's answered.
+pub fn Game.unanswered(self) -> Board? {
+  asked = try @question
+  if asked.answer is none { asked.board } else { none }
+}
+
+// Shows the hint that was worked out for a board, unless the game has moved on.
+pub fn Game.answer(edit self, board: Board, hint: Hint) {
+  claim is_untouched(old self, self)
+  claim board == @board or identical(self, old self)
+
+  if @unanswered() != board or @board != board { return }
+  @question = Question { board, answer: hint }
+  @outcome = :quiet
+}
+
+fn Game.drop_stale_hint(edit self) {
+  if @question?.stands_on(@board) == false { @question = none }
+}
+
+// The placed tiles from the bottom up. Small ones lie on top, so that none can be buried, and so
+// does one that a hint says to put back, if it couldn't be tapped otherwise.
 pub fn Game.layers(self) -> List<Int> {
   claim every id: Int { result.has(id) == (@board.tiles.get(id)?.is_placed == true) }
 
-  @board.ids_where(tile => tile.is_placed).sorted_by(id => -@board.tile(id).kind().area())
+  ids = @board.ids_where(tile => tile.is_placed).sorted_by(id => -@board.tile(id).kind().area())
+  some(:put_back(marked, _)) = @hint() else return ids
+  if is_hidden(@board, ids, marked) { ids.sorted_by(id => id == marked) } else { ids }
+}
+
+fn is_hidden(board: Board, layers: [Int], id: Int) -> Bool {
+  depth = layers.find(id) else return false
+  above = Set.of(layers[depth + 1..].flat_map(other => board.tile(other).piece.cells()))
+  board.tile(id).piece.cells().all(cell => above.has(cell))
 }
 
 // The tile that shows on one of the tray's piles.
@@ -159,11 +203,14 @@ pub fn Game.refusal(self, command: Command) -> Refusal? {
     }
   }
 
+  claim if command == :hint { (result is none) == (@score() is none) }
+
   is_possible = match command {
+    :hint if @score() is not none => return :already_won
     :undo => @history.can_undo()
     :redo => @history.can_redo()
     :start_over => @board.tiles.any((_, tile) => not tile.is_as_dealt())
-    :select_next | :deselect => true
+    :select_next | :deselect | :hint => true
     else => return @refusal_for_tile(command)
   }
 
@@ -203,6 +250,7 @@ pub fn Game.run(edit self, command: Command) {
   }
 
   @grip = none
+  if command == :start_over { @question = none }
   if @refusal(command) is some(why) {
     @outcome = :refused(why)
     return
@@ -218,10 +266,12 @@ pub fn Game.run(edit self, command: Command) {
     }
     :select_next => @select_next()
     :deselect => @selected = none
+    :hint => if @question?.board != @board { @question = Question { board: @board } }
     else => if @selected is some(id) { @run_on_tile(id, command) }
   }
 
   @selected = if_present(@board, @selected)
+  @drop_stale_hint()
 }
 
 // What each command does to the board.
@@ -233,7 +283,7 @@ spec fn is_done(command: Command, before: Game, after: Game) -> Bool {
     :redo => is_step_back(after, before)
     :start_over => after.board.splits == 0
       and every _, tile in after.board.tiles { not tile.is_placed }
-    :select_next | :deselect => identical(after.board, before.board)
+    :select_next | :deselect | :hint => identical(after.board, before.board)
     else => before.selected is some(id) and moves_only(id, before.board, after.board)
   }
 }
@@ -350,8 +400,13 @@ pub fn Game.lay(edit self, id: Int, piece: Piece) {
   claim seen(@board.tiles.get(id)) == seen(Tile { piece, is_placed: @mat.holds(piece) })
   claim moves_only(id, old @board, @board) and is_recorded(old self, self)
 
-  if not @mat.holds(piece) { return @put_back(id, piece) }
-  @arrange(id, Tile { piece, is_placed: true }, :placed)
+  if @mat.holds(piece) {
+    @arrange(id, Tile { piece, is_placed: true }, :placed)
+  } else {
+    @put_back(id, piece)
+  }
+
+  @drop_stale_hint()
 }
 
 fn Game.put_back(edit self, id: Int, piece: Piece) {

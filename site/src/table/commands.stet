@@ -18,6 +18,7 @@ pub const keys: List<shortcuts.Command<Command>> = [
   shortcuts.Command { id: :up, label: "Move up", keys: "up" },
   shortcuts.Command { id: :down, label: "Move down", keys: "down" },
   shortcuts.Command { id: :deselect, label: "Let go", keys: "escape" },
+  shortcuts.Command { id: :hint, label: "Hint", keys: "h" },
   shortcuts.Command { id: :undo, label: "Undo", keys: "mod+z" },
   shortcuts.Command { id: :redo, label: "Redo", keys: "mod+shift+z" },
   shortcuts.Command { id: :start_over, label: "Start over" },
