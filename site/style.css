@@ -13,6 +13,7 @@
   --border: light-dark(#d9cfba, #39423f);
   --ink: #0c2527;
   --gold: #ffd45e;
+  --hint: #a4ff2e;
 }
 
 h2 { font-family: var(--font-heading) }

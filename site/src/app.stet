@@ -1,6 +1,10 @@
 // Each screen has its own address.
+import site
 import ./screens/gallery
 import ./screens/level
+
+// A hint's search works on 64-bit sets, which are slow in JavaScript.
+const config = site.Config { wasm: ["site/src/hints/search"] }
 
 view NotFound() at else {
   <title>"No such puzzle"</title>

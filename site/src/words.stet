@@ -1,4 +1,5 @@
 // What the page says about the game.
+import ./hints/hint { Hint }
 import ./play/game { Game, Refusal }
 import ./rules/family { Family }
 import ./rules/piece { Kind }
@@ -23,11 +24,47 @@ pub fn counted(count: Int, kind: Kind) -> Text {
 pub fn coach(game: Game) -> Text {
   match game.outcome {
     :refused(why) => refusal(why)
-    :split(kind) => "Split into {counted(4, kind)}."
-    :merged(kind, 0) => "Merged into {counted(1, kind)}. You get a split back."
-    :merged(kind, lifted) =>
+    :merged(kind, lifted) if lifted > 0 =>
       "Merged into {counted(1, kind)} in the tray, using {lifted} from the mat."
+    _ if game.question is not none =>
+      game.hint().map(hint => told(game, hint)) else "Looking for a hint…"
+    :split(kind) => "Split into {counted(4, kind)}."
+    :merged(kind, _) => "Merged into {counted(1, kind)}. You get a split back."
     else => advice(game)
+  }
+}
+
+// These have to fit in two lines on the smallest phone.
+fn told(game: Game, hint: Hint) -> Text {
+  match hint {
+    :put_back(id, why) => {
+      marked = "Put back the marked {named(game.board.tile(id).kind())}."
+      match why {
+        :striped => "Some cells are striped. {marked}"
+        :dead_end => "This is a dead end. {marked}"
+        :unsure => "I couldn't tell if this can be won. {marked}"
+      }
+    }
+    :merge(_) => "The four marked pieces make a bigger one. Select one of them, and merge."
+    :lay(piece, splits) => {
+      score = "{splits.with_noun("split", "splits")}, {against_par(game, splits)}"
+      match game.marked_pile() {
+        some(:split(_)) => "Split the marked pile. The outline is a {named(piece.kind)}: {score}."
+        some(:merge(_)) => "Merge the marked pile. The outline is a {named(piece.kind)}: {score}."
+        none => "Lay a {named(piece.kind)} in the outline. That leads to {score}."
+      }
+    }
+  }
+}
+
+fn named(kind: Kind) -> Text { "{kind.scale.name} {kind.family.name}" }
+
+fn against_par(game: Game, splits: Int) -> Text {
+  gap = (splits - game.puzzle.par()).abs()
+  match game.puzzle.rate(splits) {
+    :under_par => "{gap} under par"
+    :par => "right on par"
+    :over_par => "{gap} over par"
   }
 }
 

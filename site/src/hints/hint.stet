@@ -25,7 +25,7 @@ const trial_limit = 30_000
 const trial_cells = 5000
 
 // The board hasn't won yet.
-export fn hint_for(puzzle: Puzzle, board: Board) -> Hint {
+pub fn hint_for(puzzle: Puzzle, board: Board) -> Hint {
   coverage = puzzle.coverage(board)
   if not coverage.faults.is_empty() {
     return :put_back(striped_piece(puzzle, board, coverage.faults), :striped)
@@ -47,7 +47,7 @@ fn finish(puzzle: Puzzle, placed: [Piece], limit: Int?) -> Finding {
   laid = Set.of(placed.map(footprint))
   missing = par.filter(piece => not laid.has(footprint(piece)))
   if placed.size + missing.size == par.size { return :finished_by(missing) }
-  search(puzzle, placed, limit)
+  search(par, placed, limit)
 }
 
 // The search isn't proved, so what it finds is played from the start before a score is named.

@@ -133,7 +133,7 @@ test "if any piece's removal is enough, such a piece is marked" (seed: u32) {
   if puzzle.score(board) is not none { return }
   :put_back(id, why) = hint_for(puzzle, board) else return
   enough = strays(puzzle, board).filter(other => {
-    search(puzzle, without(board, other), 100_000) is :finished_by(_)
+    search(puzzle.solved.placed(), without(board, other), 100_000) is :finished_by(_)
   })
 
   expect why == :dead_end and (enough.is_empty() or enough.has(id))

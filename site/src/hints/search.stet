@@ -1,9 +1,9 @@
 // Looks for the fewest pieces that finish a position. Each split makes three more pieces, so those
 // take the fewest splits, and the tray can be split and merged into any that have the right area.
+import ../rules/coverage { cells_under }
 import ../rules/family { Family }
 import ../rules/lattice { Cell }
 import ../rules/piece { Kind, Piece, Scale }
-import ../rules/puzzle { Puzzle }
 import ./patch { Place, footprint, patches, places_in, prune }
 import ./sweep { Fillings, Swept, sweep }
 
@@ -15,21 +15,21 @@ type Direction = down | right | up | left
 // Large pieces first gives good scores, and par's pieces first gets stuck less often.
 type Taste = large_first | par_first
 
-// The placed pieces have no stripes. `limit` is for each sweep of each patch, and with none, the
-// answer is the best that there is.
-pub fn search(puzzle: Puzzle, placed: [Piece], limit: Int?) -> Finding {
-  covered = Set.of(placed.flat_map(piece => piece.cells()))
-  shared = puzzle.solved.stock[0]
+// `par` is the level's solution, and the placed pieces have no stripes. `limit` is for each sweep
+// of each patch, and with none, the answer is the best that there is. This runs as Wasm.
+export fn search(par: [Piece], placed: [Piece], limit: Int?) -> Finding {
+  covered = Set.of(cells_under(placed))
+  bare = cells_under(par).filter(cell => not covered.has(cell))
 
   // Small pieces come first, since they're the likeliest to fit when places are pruned.
   kinds = Scale.all.reversed()
     .flat_map(scale => Family.all.reversed().map(family => Kind { family, scale }))
-    .filter(kind => kind.area() <= spare_area(puzzle, placed, kind.family))
+    .filter(kind => kind.area() <= spare_area(par, placed, kind.family))
 
   var so_far = Fillings(), is_certain = true, unfilled = List<Cell>()
   so_far[0] = []
-  for patch in patches(puzzle.lattice, puzzle.target.filter(cell => not covered.has(cell))) {
-    swept = fill_patch(puzzle, patch, kinds, limit)
+  for patch in patches(par[0].lattice(), bare) {
+    swept = fill_patch(par, patch, kinds, limit)
     if swept.fillings.is_empty() {
       if swept.is_complete { return :stuck(patch, true) }
       unfilled = patch
@@ -39,29 +39,33 @@ pub fn search(puzzle: Puzzle, placed: [Piece], limit: Int?) -> Finding {
     so_far = joined(so_far, swept.fillings)
   }
 
-  missing = so_far.get(spare_area(puzzle, placed, shared)) else return :stuck(unfilled, is_certain)
+  share = spare_area(par, placed, par[0].kind.family)
+  missing = so_far.get(share) else return :stuck(unfilled, is_certain)
   :finished_by(missing)
 }
 
 // How much of a family is in the tray.
-fn spare_area(puzzle: Puzzle, placed: [Piece], family: Family) -> Int {
-  puzzle.solved.stock.count(dealt => dealt == family) * Kind { family, scale: :large }.area()
-    - placed.filter(piece => piece.kind.family == family).sum(piece => piece.kind.area())
+fn spare_area(par: [Piece], placed: [Piece], family: Family) -> Int {
+  area_of(family, par) - area_of(family, placed)
 }
 
-fn fill_patch(puzzle: Puzzle, patch: [Cell], kinds: [Kind], limit: Int?) -> Swept {
+fn area_of(family: Family, pieces: [Piece]) -> Int {
+  pieces.filter(piece => piece.kind.family == family).sum(piece => piece.kind.area())
+}
+
+fn fill_patch(par: [Piece], patch: [Cell], kinds: [Kind], limit: Int?) -> Swept {
   var all = Swept { fillings: Fillings(), is_complete: true }
   if not can_add_up(kinds, patch.size) { return all }
-  var places = places_in(puzzle.lattice, patch, kinds)
+  var places = places_in(par[0].lattice(), patch, kinds)
   prune(edit places, patch.size)
 
-  par = Set.of(puzzle.solved.placed().map(footprint))
-  is_in_par = places.map(place => par.has(footprint(place.piece)))
+  footprints = Set.of(par.map(footprint))
+  is_in_par = places.map(place => footprints.has(footprint(place.piece)))
   for taste in Taste.all {
     preferred = indexes_by(places.size, i => rank(taste, places[i].piece.kind, is_in_par[i]))
     for direction in Direction.all.sorted_by(direction => breadth(direction, patch)) {
       cells = indexes_by(patch.size, i => position(direction, patch[i]))
-      swept = sweep(places, cells, preferred, puzzle.solved.stock[0], limit)
+      swept = sweep(places, cells, preferred, par[0].kind.family, limit)
       if swept.is_complete { return swept }
       all.is_complete = false
       for share, pieces in take swept.fillings { offer(edit all.fillings, share, pieces) }

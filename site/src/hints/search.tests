@@ -1,6 +1,6 @@
 import random
-import ../rules/coverage { cells_under }
 import ../rules/levels { Level }
+import ../rules/puzzle { Puzzle }
 import ./positions { add_stray, area_in, best_known, with_hole }
 
 // The score of what was found, which has to be a real win.
@@ -45,9 +45,9 @@ test "the search agrees with trying every way, and if it's cut short it's never 
   count = fewest_pieces(puzzle, placed, puzzle.target.filter(cell => not covered.has(cell)))
   least = count.map(total => (total - puzzle.solved.stock.size) / 3)
 
-  exact = search(puzzle, placed, none)
+  exact = search(puzzle.solved.placed(), placed, none)
   expect score_of(puzzle, placed, exact) == least and exact is not :stuck(_, false)
-  hurried = search(puzzle, placed, rng.below(12))
+  hurried = search(puzzle.solved.placed(), placed, rng.below(12))
   if hurried is :stuck(_, true) { expect least is none }
   if score_of(puzzle, placed, hurried) is some(splits) { expect splits >= (least else 999) }
 }
@@ -63,7 +63,7 @@ test "a search that's cut short does as well again, once any piece that it found
   limit = 10 + rng.below(100)
   var promised: Int? = none
   for _ in 0..6 {
-    finding = search(puzzle, placed, limit)
+    finding = search(puzzle.solved.placed(), placed, limit)
     splits = score_of(puzzle, placed, finding)
     if promised is some(most) { expect (splits else 999) <= most }
     :finished_by(missing) = finding else return
@@ -81,7 +81,7 @@ test "on Hand, a first large piece is a dead end in all but one of its 38 places
   set_time_limit(120s)
   puzzle = Level.hand.puzzle()
   places = places_in(:square, puzzle.target, [Kind { family: :mitten, scale: :large }])
-  findings = places.map(place => search(puzzle, [place.piece], 20_000))
+  findings = places.map(place => search(puzzle.solved.placed(), [place.piece], 20_000))
   expect findings.count(finding => finding is :stuck(_, true)) == 37
   expect findings.count(finding => finding is :finished_by(_)) == 1
 }

@@ -10,7 +10,8 @@ pub fn Supply.pile(self) -> Kind {
   }
 }
 
-// The pile to split or merge next. It's none if the tray has such a piece, or too little to make one.
+// The pile to split or merge next. It's none if the tray has such a piece, or too little to make
+// one.
 pub fn supply(board: Board, wanted: Kind) -> Supply? {
   large = Kind { ..wanted, scale: :large }
   medium = Kind { ..wanted, scale: :medium }

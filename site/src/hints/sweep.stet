@@ -1,16 +1,16 @@
 // Tries the ways to fill a patch, by always covering the first bare cell in a fixed order.
 //
-// A sweep that's cut short has tried exactly the fillings that come before some point in that order.
-// Laying a piece of one of them only takes steps out of the way to it, so the same sweep of what's
-// left gets that far again. That's why hints keep their word with no memory of what they've said.
-// It depends on the order of the cells and of the places never changing with the position.
+// A sweep that's cut short has tried exactly the fillings that come before some point in that
+// order. Laying a piece of one of them only takes steps out of the way to it, so the same sweep of
+// what's left gets that far again. That's why hints keep their word with no memory of what they've
+// said. It depends on the order of the cells and of the places never changing with the position.
 import bitset { BitSet }
 import ../rules/family { Family }
 import ../rules/piece { Piece }
 import ./patch { Place }
 
 // The last level has two families, whose areas both have to come out right. So the best filling is
-// kept for each `share`, which is the area that's in the level's first family.
+// kept for each `share`, which is the area that's in one of them.
 pub type Fillings = Map<Int, List<Piece>>
 
 pub data Swept { fillings: Fillings, is_complete: Bool }
@@ -84,10 +84,12 @@ fn Sweep.fill(edit self, places: [Place], start: Int) -> Span {
     own_share = if place.piece.kind.family == @shared { place.piece.kind.area() } else { 0 }
     for rest in onward.from..onward.to {
       Way { share, piece_count, .. } = @ways[rest]
-      offer(
-        edit best,
-        Way { share: share + own_share, piece_count: piece_count + 1, place: index, rest },
-      )
+      offer(edit best, Way {
+        share: share + own_share,
+        piece_count: piece_count + 1,
+        place: index,
+        rest,
+      })
     }
 
     // A later choice might lead to a position that's been seen, but the next sweep couldn't be

@@ -1,7 +1,9 @@
-import test_tabs { BrowserTab, css, wait }
+import json
+import test_tabs { BrowserTab, becomes_true, css, open_blank_tab, wait }
 import ../drawing/paths
 import ../play/game { Command, Game }
 import ../play/helpers { pieces }
+import ../play/snapshot { Snapshot }
 import ../rules/levels { Level }
 import ../rules/piece { Kind, Piece, larger }
 
@@ -14,6 +16,18 @@ pub fn coach(tab: BrowserTab) -> Text { tab.texts(css(".coach")).join("") }
 
 pub fn press_keys(tab: BrowserTab, keys: Str) {
   for key in keys.words() { tab.press(key) }
+}
+
+pub fn ask_for_hint(tab: BrowserTab) {
+  tab.press("h")
+  expect becomes_true(2s, () => tab.count(css(".marks")) == 1)
+}
+
+pub fn open_game(level: Level, game: Game) -> BrowserTab {
+  tab = open_blank_tab()
+  tab.store(:local, "board.{level.name}", json.encode(Snapshot(game.board)))
+  tab.visit("/play/{level.name}")
+  tab
 }
 
 fn pile_of(kind: Kind) -> Text {

@@ -7,6 +7,7 @@ import ../play/grip { Grip }
 import ../play/landing { fits, landing }
 import ../rules/lattice { Cell, Spot }
 import ../rules/mat { Mat }
+import ./hint_marks { MatMarks }
 import ./pointing
 
 pub view MatView(edit game: Game) {
@@ -58,6 +59,7 @@ pub view MatView(edit game: Game) {
           spot={@mat.lattice.spot(tile.piece.pivot())}
         />
       }
+      if @game.hint() is some(hint) { <MatMarks hint={hint} board={@whole_board}/> }
     </svg>
   </div>
 }

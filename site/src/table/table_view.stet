@@ -1,8 +1,10 @@
 // Everything that's on the screen while a puzzle is played.
 import icons { Icon }
 import storage
+import worker
 import widgets/shortcuts
 import widgets/tooltips
+import ../hints/hint { hint_for }
 import ../play/game { Game }
 import ../play/snapshot { Snapshot }
 import ../rules/puzzle { Puzzle }
@@ -26,6 +28,7 @@ pub view TableView(name: Str, title: Str, puzzle: Puzzle, can_be_beaten: Bool, c
   var game = saved_game()
   var listener = shortcuts.Listener()
   live board = @game.board
+  live unanswered = @game.unanswered()
 
   fn saved_game() -> Game {
     @saved.value.resume(puzzle) else panic("it was checked as it was read")
@@ -40,6 +43,17 @@ pub view TableView(name: Str, title: Str, puzzle: Puzzle, can_be_beaten: Bool, c
     if latest != @saved.value { @saved.set(latest) }
   }
 
+  // A change to the board drops the question, which stops the search.
+  task find_hint {
+    restart on @unanswered
+
+    (own_puzzle, asked) = (copy puzzle, copy (@unanswered else return))
+    found = await worker.run(() => hint_for(own_puzzle, asked))
+
+    // If a worker can't be started, a pause is better than no hint.
+    @game.answer(asked, found else hint_for(puzzle, asked))
+  }
+
   <main
     class="table"
     on.keydown={if @listener.press(event, commands.keys) is some(command) { @game.run(command) }}
@@ -49,6 +63,7 @@ pub view TableView(name: Str, title: Str, puzzle: Puzzle, can_be_beaten: Bool, c
       <a class="button ghost" href="/"><Icon name={icons.arrow_left}/><span>"Puzzles"</span></a>
       <h1>{title}</h1>
       <KeysButton/>
+      <CommandButton class="ghost" game={edit @game} command={:hint} icon={icons.lightbulb}/>
       <CommandButton class="ghost" game={edit @game} command={:undo} icon={icons.undo_2}/>
       <CommandButton class="ghost" game={edit @game} command={:redo} icon={icons.redo_2}/>
       <CommandButton class="ghost" game={edit @game} command={:start_over} icon={icons.eraser}/>

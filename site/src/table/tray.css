@@ -1,6 +1,7 @@
 .tray { display: grid; grid-template-columns: repeat(3, minmax(0, 1fr)); gap: 0.35rem }
 
 .pile {
+  position: relative;
   display: grid;
   justify-items: center;
   gap: 0.4rem;
@@ -14,7 +15,7 @@
   user-select: none;
   -webkit-user-select: none;
 }
-.pile svg { width: 100%; height: auto; aspect-ratio: 1; overflow: visible; pointer-events: none }
+.pile > svg { width: 100%; height: auto; aspect-ratio: 1; overflow: visible; pointer-events: none }
 .pile[aria-pressed="true"] { border-color: var(--primary-text); box-shadow: 0 0 0 2px var(--primary-text) }
 .size { color: var(--muted-foreground) }
 
@@ -25,7 +26,7 @@
 
 @media (max-width: 46rem) and (orientation: portrait), (max-height: 39rem) {
   .pile { padding: 0.35rem 0.25rem 0.2rem; gap: 0.1rem }
-  .pile svg { max-width: 3.6rem }
+  .pile > svg { max-width: 3.6rem }
   .mixed { grid-template-columns: repeat(6, minmax(0, 1fr)) }
   .mixed .size { display: none }
 }

@@ -6,6 +6,7 @@ import ../play/grip
 import ../rules/family { Family }
 import ../rules/piece { Kind, Piece, Scale }
 import ../words
+import ./hint_marks { PileMark }
 import ./pointing
 
 pub view Tray(edit game: Game) {
@@ -37,6 +38,7 @@ view Pile(edit game: Game, kind: Kind) {
   >
     <PileTop piece={@piece}/>
     <span><span class="size">"{kind.scale.name} "</span><b>"×{@count}"</b></span>
+    if @game.marked_pile() is some(step) and step.pile() == kind { <PileMark step={step}/> }
   </button>
 }
 

@@ -1,0 +1,30 @@
+/* A dark casing shows the color on any piece, and the gaps let a selection show through. */
+.marks { fill: none; stroke-linejoin: round; pointer-events: none }
+.marks > * { vector-effect: non-scaling-stroke }
+.marks path { stroke-dasharray: 7 5 }
+.casing { stroke: var(--ink); stroke-width: 6px }
+.line { stroke: var(--hint); stroke-width: 3px }
+.outlined path.line { fill: var(--hint); fill-opacity: 0.3 }
+
+.pile-mark {
+  position: absolute;
+  inset: 0;
+  border: 3px solid var(--ink);
+  border-radius: calc(var(--radius) - 1px);
+  outline: 3px dashed var(--hint);
+  outline-offset: -3px;
+  pointer-events: none;
+}
+.pile-mark :global(svg) {
+  position: absolute;
+  top: -0.4rem;
+  right: -0.3rem;
+  z-index: 1;
+  width: 1.4rem;
+  height: 1.4rem;
+  padding: 0.15rem;
+  border: 1px solid var(--ink);
+  border-radius: 50%;
+  background: var(--hint);
+  color: var(--ink);
+}
