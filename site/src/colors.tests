@@ -64,3 +64,13 @@ test "the silhouette stands out from the mat, and every piece from the silhouett
     }
   }
 }
+
+test "a hint's marks stand out from their casing, the silhouette and the mat" {
+  scheme = each(Scheme.all)
+  behind = each(
+    color_of(":root", "--ink", scheme),
+    color_of(".silhouette", "fill", scheme),
+    color_of(":root", "--mat", scheme),
+  )
+  expect contrast(color_of(":root", "--hint", scheme), behind) >= for_shapes
+}

@@ -1,8 +1,10 @@
 import json
 import test_tabs { BoundingBox, BrowserTab, css, open_blank_tab }
+import ../hints/positions { game_with }
+import ../play/helpers as play { pieces }
 import ../play/snapshot { Snapshot }
 import ../rules/records { better_solution }
-import ../table/helpers { figures, piles, solve_by_keys }
+import ../table/helpers { ask_for_hint, coach, figures, piles, solve_by_keys }
 
 with test_tabs
 
@@ -54,6 +56,27 @@ test "the advice is never cut off, whatever the window" {
   set_time_limit(120s)
   tab = open_on_phone("/play/{each("duck", "hand_of_hands")}", 390, 800)
   expect_to_fit_any_window(tab, "h1, #mat, .score, .tray, .tools, .coach")
+}
+
+test "nor are the Hint button and a hint's longest words" {
+  set_time_limit(120s)
+  (level, placed, words, is_touch) = each(
+    (Level.hand_of_hands, "mitten L2f@19,27", "Split the marked pile.", false),
+    (Level.swan, "sphinx L1@14,0 L0f@14,8", "Split the marked pile.", true),
+    (Level.hand_of_hands, "mitten M1f@15,16", "I couldn't tell", true),
+    (Level.whirlwind, "sphinx S2@-4,1 S0f@-2,3 S0f@-5,3 S3f@-9,5", "The four marked pieces", false),
+  )
+  tab = open_blank_tab()
+  if is_touch { tab.add_touch_screen() }
+  tab.store(
+    :local,
+    "board.{level.name}",
+    json.encode(Snapshot(game_with(level, pieces(placed)).board)),
+  )
+  tab.visit("/play/{level.name}")
+  ask_for_hint(tab)
+  expect coach(tab).starts_with(words)
+  expect_to_fit_any_window(tab, "h1, header :is(a, button), #mat, .score, .tray, .tools, .coach")
 }
 
 test "nor is the tallest win card" {

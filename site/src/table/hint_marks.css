@@ -6,6 +6,11 @@
 .line { stroke: var(--hint); stroke-width: 3px }
 .outlined path.line { fill: var(--hint); fill-opacity: 0.3 }
 
+/* Heavier lines would hide which way a small piece faces. */
+.fine path { stroke-dasharray: 4 1.5 }
+.fine path.casing { stroke-width: 3.5px }
+.fine path.line { stroke-width: 1.5px; fill: var(--hint); fill-opacity: 0.5 }
+
 .pile-mark {
   position: absolute;
   inset: 0;

@@ -21,14 +21,15 @@ fn pieces_of(board: Board, ids: [Int]) -> List<Piece> {
 
 view Marks(pieces: [Piece], ...g) {
   first = pieces.first() else return
+  is_small = first.kind.scale == :small
   edges = pieces.map(paths.outline).join("")
 
-  <g class="marks" ...>
+  <g class="marks" class.fine={is_small} ...>
     <path class="casing" d={edges}/>
     <path class="line" d={edges}/>
 
-    // On a phone a small piece is only a few dashes long, so it gets a ring as well.
-    if first.kind.scale == :small {
+    // On a phone a small piece is easy to miss, so it gets a ring as well.
+    if is_small {
       corners =
         pieces.flat_map(piece => piece.outline()).map(corner => first.lattice().spot(corner))
       center = Mat.enclosing(first.lattice(), corners, 0.0).center
