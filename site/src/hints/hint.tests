@@ -165,10 +165,12 @@ test "of two that overlap, the one that goes back is the one that can't be kept"
 }
 
 test "a merge into one of par's pieces doesn't lose a score under par" {
-  level = each(Level.heart, :cat, :sailboat, :fox, :castle, :pyramid)
-  whole = each(pieces(par_solution(level)).filter(piece => piece.kind.scale != :small))
+  // Both of par's large sphinxes are in a solution that's two under it.
+  whole = each(pieces(par_solution(:swan))[..2])
   quarters = whole.quarters() else panic("it isn't small")
-  var game = game_with(level, quarters[..3])
+  missing = each(quarters)
+  var game = game_with(:swan, quarters.filter(quarter => quarter != missing))
+  expect ask(game) is :lay(_, splits) and splits < game.puzzle.par()
   expect follow(edit game) == []
 }
 

@@ -59,17 +59,12 @@ test "a search that's cut short does as well again, once any piece that it found
   var rng = random.new(seed)
   level = Level.all[rng.below(Level.all.size)]
   puzzle = level.puzzle()
-  var placed = with_hole(edit rng, best_known(level), 60 + rng.below(60))
-  limit = 10 + rng.below(100)
-  var promised: Int? = none
-  for _ in 0..6 {
-    finding = search(puzzle.solved.placed(), placed, limit)
-    splits = score_of(puzzle, placed, finding)
-    if promised is some(most) { expect (splits else 999) <= most }
-    :finished_by(missing) = finding else return
-    if missing.is_empty() { return }
-    placed.push(missing[rng.below(missing.size)])
-    promised = splits
+  par = puzzle.solved.placed()
+  placed = with_hole(edit rng, best_known(level), 30 + rng.below(90))
+  limit = 5 + rng.below(60)
+  :finished_by(missing) = search(par, placed, limit) else return
+  for piece in missing {
+    expect search(par, placed + [piece], limit) is :finished_by(rest) and rest.size < missing.size
   }
 }
 
