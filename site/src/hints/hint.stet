@@ -2,7 +2,7 @@
 import ../play/merging { plan_merge }
 import ../rules/board { Board }
 import ../rules/coverage { Coverage, cells_under }
-import ../rules/lattice { Cell }
+import ../rules/lattice { Cell, Point }
 import ../rules/piece { Piece }
 import ../rules/puzzle { Puzzle }
 import ./patch { footprint }
@@ -18,8 +18,8 @@ const duck_cells = 96
 
 // Otherwise these keep a hint well within two seconds. They count positions and not time, so that
 // any device gives the same hint. The second is shared by the pieces that might be put back.
-const sweep_limit = 30_000
-const trial_limit = 30_000
+const sweep_limit = 20_000
+const trial_limit = 20_000
 
 // Each trial has to list the places for a piece, so there are fewer when more cells are bare.
 const trial_cells = 5000
@@ -36,8 +36,8 @@ pub fn hint_for(puzzle: Puzzle, board: Board) -> Hint {
   match finish(puzzle, board.placed(), if is_small { none } else { sweep_limit }) {
     :finished_by(missing) =>
       :lay(next_to_lay(puzzle, missing), score_of(puzzle, board.placed() + missing))
-    :stuck(patch, is_certain) =>
-      :put_back(blocking_piece(puzzle, board, patch), if is_certain { :dead_end } else { :unsure })
+    :stuck(cells, is_certain) =>
+      :put_back(blocking_piece(puzzle, board, cells), if is_certain { :dead_end } else { :unsure })
   }
 }
 
@@ -112,19 +112,21 @@ fn striped_piece(puzzle: Puzzle, board: Board, faults: [Cell]) -> Int {
     stripes == faults.size and Coverage(cells_under(without(board, id)), puzzle.target).faults == []
   })
 
-  if clearing.is_empty() {
-    suspects[0].0
-  } else {
-    best_to_lift(puzzle, board, clearing.map(c => c.0))
-  }
+  if clearing.is_empty() { return suspects[0].0 }
+  best_to_lift(puzzle, board, clearing.map(((id, _)) => id))
 }
 
-// Only a piece beside the patch can make a difference to it, so those are tried first.
-fn blocking_piece(puzzle: Puzzle, board: Board, patch: [Cell]) -> Int {
-  beside = Set.of(patch.flat_map(cell => puzzle.lattice.neighbors(cell)))
-  suspects = strays(puzzle, board)
-    .sorted_by(id => not board.tile(id).piece.cells().any(cell => beside.has(cell)))
+// The pieces nearest to the trouble are the likeliest to be its cause.
+fn blocking_piece(puzzle: Puzzle, board: Board, trouble: [Cell]) -> Int {
+  suspects =
+    strays(puzzle, board).sorted_by(id => squared_gap(board.tile(id).piece, trouble) else 0)
   best_to_lift(puzzle, board, suspects)
+}
+
+fn squared_gap(piece: Piece, cells: [Cell]) -> Int? {
+  steps =
+    piece.cells().flat_map(own => cells.map(cell => Point { x: cell.x - own.x, y: cell.y - own.y }))
+  steps.map(step => piece.lattice().squared_length(step)).min()
 }
 
 // The suspect whose removal leads to the best win, or else the first whose removal might lead to

@@ -2,7 +2,6 @@ import random
 import ../play/game { Command, Game }
 import ../play/helpers { pieces }
 import ../play/snapshot { Snapshot }
-import ../rules/lattice { Point }
 import ../rules/levels { Level }
 import ../rules/piece { Kind }
 import ../rules/solutions { par_solution }
@@ -137,6 +136,16 @@ test "if any piece's removal is enough, such a piece is marked" (seed: u32) {
   })
 
   expect why == :dead_end and (enough.is_empty() or enough.has(id))
+}
+
+test "among many pieces around a wide gap, the one that's marked is the one that leaves a notch" {
+  // Every fingertip is filled, and this mitten leaves a strip one cell wide down the wrist.
+  stray = pieces("mitten M0@16,26")[0]
+  fingers =
+    best_known(:hand_of_hands).filter(piece => piece.pivot().y < 22 and piece.kind.scale == :small)
+  game = game_with(:hand_of_hands, fingers + [stray])
+  expect strays(game.puzzle, game.board).size > 15
+  expect marked(game) == (footprint(stray), Trouble.dead_end)
 }
 
 test "beside any half of par's solution, only a piece that sticks out is put back" {

@@ -66,20 +66,21 @@ fn shapes_of(kind: Kind) -> List<Piece> {
 }
 
 // Drops each place that would leave a cell beside it with no way to be covered, until there are no
-// more to drop. None of those is in any filling, and most dead ends are left with no places at all.
-pub fn prune(edit places: List<Place>, cell_count: Int) {
+// more to drop. None of those is in any filling. Most dead ends show up here, as a cell that's left
+// with no place over it, which is returned.
+pub fn prune(edit places: List<Place>, cell_count: Int) -> Int? {
   loop {
     var over = List.filled(cell_count, List<Size>())
     for index, place in places {
       for cell in place.cells.iter() { over[cell].push(index) }
     }
 
-    if over.any(indexes => indexes.is_empty()) { return places.clear() }
+    if over.find_where(indexes => indexes.is_empty()) is some(cell) { return cell }
     is_useful = places.map(place => {
       place.rim.all(cell => over[cell].any(other => not places[other].cells.has_any(place.cells)))
     })
 
-    if not is_useful.has(false) { return }
+    if not is_useful.has(false) { return none }
     before = replace(edit places, [])
     for index, place in take before {
       if is_useful[index] { places.push(place) }

@@ -38,7 +38,7 @@ test "pruning keeps every piece of a solution, but only a few of the large ones"
   puzzle = Level.hand.puzzle()
   var places = places_in(:square, puzzle.target, kinds_of(:mitten))
   expect places.count(place => place.piece.kind.scale == :large) == 38
-  prune(edit places, puzzle.target.size)
+  expect prune(edit places, puzzle.target.size) is none
   expect places.count(place => place.piece.kind.scale == :large) == 10
   kept = Set.of(places.map(place => footprint(place.piece)))
   expect puzzle.solved.placed().all(piece => kept.has(footprint(piece)))

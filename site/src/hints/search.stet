@@ -7,8 +7,8 @@ import ../rules/piece { Kind, Piece, Scale }
 import ./patch { Place, footprint, patches, places_in, prune }
 import ./sweep { Fillings, Swept, sweep }
 
-// `patch` is the one that wasn't filled. It's empty if the trouble is with the families' areas.
-pub type Finding = finished_by(List<Piece>) | stuck(patch: List<Cell>, is_certain: Bool)
+// `cells` are where the trouble is. There are none if it's with the families' areas.
+pub type Finding = finished_by(List<Piece>) | stuck(cells: List<Cell>, is_certain: Bool)
 
 type Direction = down | right | up | left
 
@@ -29,7 +29,10 @@ export fn search(par: [Piece], placed: [Piece], limit: Int?) -> Finding {
   var so_far = Fillings(), is_certain = true, unfilled = List<Cell>()
   so_far[0] = []
   for patch in patches(par[0].lattice(), bare) {
-    swept = fill_patch(par, patch, kinds, limit)
+    if not can_add_up(kinds, patch.size) { return :stuck(patch, true) }
+    var places = places_in(par[0].lattice(), patch, kinds)
+    if prune(edit places, patch.size) is some(cell) { return :stuck([patch[cell]], true) }
+    swept = sweep_each_way(par, patch, places, limit)
     if swept.fillings.is_empty() {
       if swept.is_complete { return :stuck(patch, true) }
       unfilled = patch
@@ -53,12 +56,10 @@ fn area_of(family: Family, pieces: [Piece]) -> Int {
   pieces.filter(piece => piece.kind.family == family).sum(piece => piece.kind.area())
 }
 
-fn fill_patch(par: [Piece], patch: [Cell], kinds: [Kind], limit: Int?) -> Swept {
-  var all = Swept { fillings: Fillings(), is_complete: true }
-  if not can_add_up(kinds, patch.size) { return all }
-  var places = places_in(par[0].lattice(), patch, kinds)
-  prune(edit places, patch.size)
-
+// One sweep that's complete settles the patch. Otherwise this keeps the best that any of them
+// found.
+fn sweep_each_way(par: [Piece], patch: [Cell], places: [Place], limit: Int?) -> Swept {
+  var all = Swept { fillings: Fillings(), is_complete: false }
   footprints = Set.of(par.map(footprint))
   is_in_par = places.map(place => footprints.has(footprint(place.piece)))
   for taste in Taste.all {
@@ -67,7 +68,6 @@ fn fill_patch(par: [Piece], patch: [Cell], kinds: [Kind], limit: Int?) -> Swept 
       cells = indexes_by(patch.size, i => position(direction, patch[i]))
       swept = sweep(places, cells, preferred, par[0].kind.family, limit)
       if swept.is_complete { return swept }
-      all.is_complete = false
       for share, pieces in take swept.fillings { offer(edit all.fillings, share, pieces) }
     }
   }
