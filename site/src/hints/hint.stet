@@ -1,6 +1,6 @@
 // The one step that a stuck player should take next. It depends only on what's on the mat.
 import ../play/merging { plan_merge }
-import ../rules/board { Board }
+import ../rules/board { Board, can_merge }
 import ../rules/coverage { Coverage, cells_under }
 import ../rules/lattice { Cell, Point }
 import ../rules/piece { Piece }
@@ -26,8 +26,14 @@ const trial_cells = 5000
 
 // The board hasn't won yet.
 pub fn hint_for(puzzle: Puzzle, board: Board) -> Hint {
+  claim (result is :put_back(_, :striped))
+    == any cell: Cell { board.layers_on(cell) > Int(puzzle.target.has(cell)) }
+  claim if result is :put_back(id, _) { may_go_back(puzzle, board, id) }
+  claim if result is :merge(ids) { can_merge_on_mat(board, ids) }
+
   coverage = puzzle.coverage(board)
-  if not coverage.faults.is_empty() {
+  if coverage.faults.first() is some(cell) {
+    prove coverage.faults.has(cell)
     return :put_back(striped_piece(puzzle, board, coverage.faults), :striped)
   }
 
@@ -39,6 +45,19 @@ pub fn hint_for(puzzle: Puzzle, board: Board) -> Hint {
     :stuck(cells, is_certain) =>
       :put_back(blocking_piece(puzzle, board, cells), if is_certain { :dead_end } else { :unsure })
   }
+}
+
+// The tile is on the mat, and doesn't lie as in par's solution, unless another lies exactly on it.
+spec fn may_go_back(puzzle: Puzzle, board: Board, id: Int) -> Bool {
+  tile = board.tiles.get(id) else return false
+  own = footprint(tile.piece)
+  tile.is_placed
+    and ((every piece in puzzle.solved.placed() { footprint(piece) != own })
+      or board.placed().count(piece => footprint(piece) == own) > 1)
+}
+
+spec fn can_merge_on_mat(board: Board, ids: [Int; 4]) -> Bool {
+  can_merge(board.tiles, ids) and every id in ids { board.tiles.get(id)?.is_placed == true }
 }
 
 // Par's own solution is used wherever it can be, so that hints don't give a better one away.
@@ -76,6 +95,8 @@ fn next_to_lay(puzzle: Puzzle, missing: [Piece]) -> Piece {
 // The tiles on the mat, in an order that doesn't depend on when they were laid. Of two that lie
 // exactly alike, the one on top is first.
 fn on_mat(board: Board) -> List<Int> {
+  claim every id in result { board.tiles.get(id)?.is_placed == true }
+
   board
     .ids_where(tile => tile.is_placed)
     .sorted_by(id => (footprint(board.tile(id).piece).map(cell => (cell.y, cell.x)), -id))
@@ -83,6 +104,8 @@ fn on_mat(board: Board) -> List<Int> {
 
 // A piece can be in two such fours, so this prefers four that join whichever of them is selected.
 fn four_to_merge(board: Board) -> [Int; 4]? {
+  claim if result is some(ids) { can_merge_on_mat(board, ids) }
+
   mergers = on_mat(board).filter_map(id => plan_merge(board, id))
   fours = mergers.filter(merger => merger.result.is_placed).map(merger => merger.ids)
   fours.first_where(ids => fours.count(other => other == ids) == 4) else try fours.first()
@@ -90,6 +113,8 @@ fn four_to_merge(board: Board) -> [Int; 4]? {
 
 // The tiles that may be marked to go back.
 fn strays(puzzle: Puzzle, board: Board) -> List<Int> {
+  claim every id in result { may_go_back(puzzle, board, id) }
+
   par = Set.of(puzzle.solved.placed().map(footprint))
   laid = board.placed().map(footprint)
   on_mat(board).filter(id => {
@@ -104,20 +129,26 @@ fn without(board: Board, id: Int) -> List<Piece> {
 
 // One whose removal clears every stripe, or else the one that has the most.
 fn striped_piece(puzzle: Puzzle, board: Board, faults: [Cell]) -> Int {
+  claim may_go_back(puzzle, board, result)
+
   striped = Set.of(faults)
-  suspects = strays(puzzle, board)
-    .map(id => (id, board.tile(id).piece.cells().count(cell => striped.has(cell))))
-    .sorted_by(((_, stripes)) => -stripes)
-  clearing = suspects.filter(((id, stripes)) => {
-    stripes == faults.size and Coverage(cells_under(without(board, id)), puzzle.target).faults == []
+  suspects = strays(puzzle, board).sorted_by(id => -stripes_on(board.tile(id).piece, striped))
+  clearing = suspects.filter(id => {
+    stripes_on(board.tile(id).piece, striped) == faults.size
+      and Coverage(cells_under(without(board, id)), puzzle.target).faults.is_empty()
   })
 
-  if clearing.is_empty() { return suspects[0].0 }
-  best_to_lift(puzzle, board, clearing.map(((id, _)) => id))
+  if clearing.is_empty() { suspects[0] } else { best_to_lift(puzzle, board, clearing) }
+}
+
+fn stripes_on(piece: Piece, striped: Set<Cell>) -> Int {
+  piece.cells().count(cell => striped.has(cell))
 }
 
 // The pieces nearest to the trouble are the likeliest to be its cause.
 fn blocking_piece(puzzle: Puzzle, board: Board, trouble: [Cell]) -> Int {
+  claim may_go_back(puzzle, board, result)
+
   suspects =
     strays(puzzle, board).sorted_by(id => squared_gap(board.tile(id).piece, trouble) else 0)
   best_to_lift(puzzle, board, suspects)
@@ -132,10 +163,14 @@ fn squared_gap(piece: Piece, cells: [Cell]) -> Int? {
 // The suspect whose removal leads to the best win, or else the first whose removal might lead to
 // one. A quick round rules most of them out, which leaves more time for the others.
 fn best_to_lift(puzzle: Puzzle, board: Board, suspects: [Int]) -> Int {
+  claim suspects.has(result)
+
   if suspects is [only] { return only }
   most = trial_cells / max(puzzle.coverage(board).bare.size, 1)
   var open: List<Int> = suspects[..min(suspects.size, most)]
   for total in [trial_limit / 4, trial_limit] {
+    invariant every id in open { suspects.has(id) }
+
     trials = open.map(id => (id, finish(puzzle, without(board, id), total / open.size)))
     wins = trials.filter_map(((id, finding)) => {
       if finding is :finished_by(missing) { (id, missing.size) } else { none }

@@ -36,8 +36,10 @@ fn follow(edit game: Game) -> List<Piece> {
   var promised: Int? = none, put_back = List<Piece>()
   while game.score() is none {
     match ask(game) {
-      :put_back(id, _) => {
+      :put_back(id, why) => {
         own = footprint(game.board.tile(id).piece)
+        faults = game.puzzle.coverage(game.board).faults
+        expect (why == :striped) == own.any(cell => faults.has(cell))
         expect promised is none
         expect not par.has(own) or game.board.placed().count(other => footprint(other) == own) > 1
         put_back.push(game.board.tile(id).piece)

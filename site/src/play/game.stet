@@ -122,13 +122,25 @@ pub fn Game.unanswered(self) -> Board? {
 pub fn Game.answer(edit self, board: Board, hint: Hint) {
   claim is_untouched(old self, self)
   claim board == @board or identical(self, old self)
+  claim if has_no_stale_hint(old self) { has_no_stale_hint(self) }
 
   if @unanswered() != board or @board != board { return }
   @question = Question { board, answer: hint }
   @outcome = :quiet
 }
 
+// Only an outline outlasts a change, and only while the pieces that were on the mat lie as they
+// did.
+spec fn has_no_stale_hint(game: Game) -> Bool {
+  asked = game.question else return true
+  if asked.answer is not some(:lay(_, _)) { return asked.board == game.board }
+  every id, tile in asked.board.tiles { not tile.is_placed or game.board.tiles.get(id) == tile }
+}
+
 fn Game.drop_stale_hint(edit self) {
+  claim has_no_stale_hint(self)
+  claim identical(self, Game { ..old self, question: @question })
+
   if @question?.stands_on(@board) == false { @question = none }
 }
 
@@ -236,6 +248,8 @@ pub fn Game.run(edit self, command: Command) {
   spec is_obeyed = (old @grip)?.is_dragging != true and (old self).refusal(command) is none
   claim if is_obeyed { is_done(command, old self, self) } else { is_untouched(old self, self) }
   claim command is :undo | :redo or is_recorded(old self, self)
+  claim if command == :hint { is_untouched(old self, self) }
+  claim if has_no_stale_hint(old self) { has_no_stale_hint(self) }
 
   // A piece in the air can be turned, flipped or let go, and nothing else can change under it.
   if edit @grip is some(held) and held.is_dragging and command != :deselect {
@@ -399,6 +413,7 @@ pub fn Game.lay(edit self, id: Int, piece: Piece) {
   proved require is_kind_of(@board, id, piece)
   claim seen(@board.tiles.get(id)) == seen(Tile { piece, is_placed: @mat.holds(piece) })
   claim moves_only(id, old @board, @board) and is_recorded(old self, self)
+  claim has_no_stale_hint(self)
 
   if @mat.holds(piece) {
     @arrange(id, Tile { piece, is_placed: true }, :placed)

@@ -1,8 +1,6 @@
 import test_tabs { BrowserTab, css, open_tab, role, wait }
 import ../hints/positions { best_known, game_with }
-import ../play/game { Game }
 import ../play/helpers { pieces }
-import ../rules/levels { Level }
 import ../rules/solutions { par_solution }
 import ./helpers as table { ask_for_hint, carry, coach, figures, open_game, piles, press_keys }
 
