@@ -1,4 +1,5 @@
 // The one step that a stuck player should take next. It depends only on what's on the mat.
+import ../play/game { lifted }
 import ../play/merging { plan_merge }
 import ../rules/board { Board, can_merge }
 import ../rules/coverage { Coverage, cells_under }
@@ -123,9 +124,7 @@ fn strays(puzzle: Puzzle, board: Board) -> List<Int> {
   })
 }
 
-fn without(board: Board, id: Int) -> List<Piece> {
-  on_mat(board).filter(other => other != id).map(other => board.tile(other).piece)
-}
+fn without(board: Board, id: Int) -> List<Piece> { lifted(board, id).placed() }
 
 // One whose removal clears every stripe, or else the one that has the most.
 fn striped_piece(puzzle: Puzzle, board: Board, faults: [Cell]) -> Int {

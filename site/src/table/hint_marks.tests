@@ -2,7 +2,9 @@ import test_tabs { BrowserTab, css, open_tab, role, wait }
 import ../hints/positions { best_known, game_with }
 import ../play/helpers { pieces }
 import ../rules/solutions { par_solution }
-import ./helpers as table { ask_for_hint, carry, coach, figures, open_game, piles, press_keys }
+import ./helpers as table {
+  ask_for_hint, carry, coach, figures, open_game, piles, press_keys, solve,
+}
 
 with test_tabs
 
@@ -146,4 +148,17 @@ test "after a win, Hint is dimmed and says why" {
   expect tab.attribute("Hint", "aria-disabled") == "true"
   tab.press("h")
   expect coach(tab) == "You've won, so there's nothing left to hint at."
+}
+
+test "a player who fills each outline is right on par" {
+  set_time_limit(120s)
+  tab = open_tab("/play/duck")
+  known = par_solution(:duck).words().list()[1..].map(word => "chair {word}")
+  for _ in known {
+    ask_for_hint(tab)
+    outlined = known.first_where(piece => outlines(piece) == drawn(tab, "outlined"))
+    solve(tab, outlined else panic("it isn't one of par's"))
+  }
+
+  expect tab.is_visible("Right on par")
 }
