@@ -166,10 +166,11 @@ fn best_to_lift(puzzle: Puzzle, board: Board, suspects: [Int]) -> Int {
 
   if suspects is [only] { return only }
   most = trial_cells / max(puzzle.coverage(board).bare.size, 1)
-  var open: List<Int> = suspects[..min(suspects.size, most)]
-  for total in [trial_limit / 4, trial_limit] {
+  var open: List<Int> = suspects
+  for (count, total) in [(most, trial_limit / 4), (most / 4, trial_limit)] {
     invariant every id in open { suspects.has(id) }
 
+    open.truncate(count)
     trials = open.map(id => (id, finish(puzzle, without(board, id), total / open.size)))
     wins = trials.filter_map(((id, finding)) => {
       if finding is :finished_by(missing) { (id, missing.size) } else { none }

@@ -69,21 +69,56 @@ fn shapes_of(kind: Kind) -> List<Piece> {
 // more to drop. None of those is in any filling. Most dead ends show up here, as a cell that's left
 // with no place over it, which is returned.
 pub fn prune(edit places: List<Place>, cell_count: Int) -> Int? {
-  loop {
-    var over = List.filled(cell_count, List<Size>())
+  var over = List.filled(cell_count, List<Size>())
+  for index, place in places {
+    for cell in place.cells.iter() { over[cell].push(index) }
+  }
+
+  var counts = over.map(indexes => indexes.size)
+  if counts.find(0) is some(cell) { return cell }
+
+  // For each cell of each rim, how many of the places over it are known to be no help.
+  var passed = places.map(place => List.filled(place.rim.size, 0))
+  var is_kept = List.filled(places.size, true), is_settled = false
+  while not is_settled {
+    is_settled = true
     for index, place in places {
-      for cell in place.cells.iter() { over[cell].push(index) }
-    }
+      if not is_kept[index] or has_room(place, places, is_kept, over, edit passed[index]) {
+        continue
+      }
 
-    if over.find_where(indexes => indexes.is_empty()) is some(cell) { return cell }
-    is_useful = places.map(place => {
-      place.rim.all(cell => over[cell].any(other => not places[other].cells.has_any(place.cells)))
-    })
-
-    if not is_useful.has(false) { return none }
-    before = replace(edit places, [])
-    for index, place in take before {
-      if is_useful[index] { places.push(place) }
+      is_kept[index] = false
+      is_settled = false
+      for cell in place.cells.iter() {
+        counts[cell] -= 1
+        if counts[cell] == 0 { return cell }
+      }
     }
   }
+
+  before = replace(edit places, [])
+  for index, place in take before {
+    if is_kept[index] { places.push(place) }
+  }
+
+  none
+}
+
+// Whether each cell beside a place has a kept place over it that's clear of this one.
+fn has_room(
+  place: Place,
+  places: [Place],
+  is_kept: [Bool],
+  over: [List<Size>],
+  edit passed: List<Int>,
+) -> Bool {
+  for side, cell in place.rim {
+    found = over[cell][passed[side]..].find_where(other => {
+      is_kept[other] and not places[other].cells.has_any(place.cells)
+    })
+
+    passed[side] += (found else return false)
+  }
+
+  true
 }
