@@ -35,7 +35,7 @@ pub fn hint_for(puzzle: Puzzle, board: Board) -> Hint {
   coverage = puzzle.coverage(board)
   if coverage.faults.first() is some(cell) {
     prove coverage.faults.has(cell)
-    return :put_back(striped_piece(puzzle, board, coverage.faults), :striped)
+    return :put_back(striped_piece(puzzle, board, strays(puzzle, board), coverage.faults), :striped)
   }
 
   if four_to_merge(board) is some(ids) { return :merge(ids) }
@@ -43,8 +43,10 @@ pub fn hint_for(puzzle: Puzzle, board: Board) -> Hint {
   match finish(puzzle, board.placed(), if is_small { none } else { sweep_limit }) {
     :finished_by(missing) =>
       :lay(next_to_lay(puzzle, missing), score_of(puzzle, board.placed() + missing))
-    :stuck(cells, is_certain) =>
-      :put_back(blocking_piece(puzzle, board, cells), if is_certain { :dead_end } else { :unsure })
+    :stuck(cells, is_certain) => :put_back(
+      blocking_piece(puzzle, board, strays(puzzle, board), cells),
+      if is_certain { :dead_end } else { :unsure },
+    )
   }
 }
 
@@ -127,11 +129,11 @@ fn strays(puzzle: Puzzle, board: Board) -> List<Int> {
 fn without(board: Board, id: Int) -> List<Piece> { lifted(board, id).placed() }
 
 // One whose removal clears every stripe, or else the one that has the most.
-fn striped_piece(puzzle: Puzzle, board: Board, faults: [Cell]) -> Int {
-  claim may_go_back(puzzle, board, result)
+fn striped_piece(puzzle: Puzzle, board: Board, ids: [Int], faults: [Cell]) -> Int {
+  claim ids.has(result)
 
   striped = Set.of(faults)
-  suspects = strays(puzzle, board).sorted_by(id => -stripes_on(board.tile(id).piece, striped))
+  suspects = ids.sorted_by(id => -stripes_on(board.tile(id).piece, striped))
   clearing = suspects.filter(id => {
     stripes_on(board.tile(id).piece, striped) == faults.size
       and Coverage(cells_under(without(board, id)), puzzle.target).faults.is_empty()
@@ -145,11 +147,10 @@ fn stripes_on(piece: Piece, striped: Set<Cell>) -> Int {
 }
 
 // The pieces nearest to the trouble are the likeliest to be its cause.
-fn blocking_piece(puzzle: Puzzle, board: Board, trouble: [Cell]) -> Int {
-  claim may_go_back(puzzle, board, result)
+fn blocking_piece(puzzle: Puzzle, board: Board, ids: [Int], trouble: [Cell]) -> Int {
+  claim ids.has(result)
 
-  suspects =
-    strays(puzzle, board).sorted_by(id => squared_gap(board.tile(id).piece, trouble) else 0)
+  suspects = ids.sorted_by(id => squared_gap(board.tile(id).piece, trouble) else 0)
   best_to_lift(puzzle, board, suspects)
 }
 
