@@ -14,6 +14,8 @@ pub fn piles(tab: BrowserTab) -> Text { tab.texts(css(".pile b")).join(" ") }
 
 pub fn coach(tab: BrowserTab) -> Text { tab.texts(css(".coach")).join("") }
 
+pub fn win_card(tab: BrowserTab) -> List<Text> { tab.texts(css(".win :is(h2, p)")) }
+
 pub fn press_keys(tab: BrowserTab, keys: Str) {
   for key in keys.words() { tab.press(key) }
 }
@@ -67,6 +69,14 @@ pub fn solve(tab: BrowserTab, solution: Str) {
 
     tab.pointer_up()
   }
+}
+
+// Selects the large chair of Duck's solution, and splits it where it lies.
+pub fn split_ducks_body(tab: BrowserTab) {
+  tab.point_at(css("#mat"), 3.0, 9.0)
+  tab.pointer_down()
+  tab.pointer_up()
+  tab.click("Split")
 }
 
 // The key that brings a piece nearer to where it should be, and the command that it should run.

@@ -4,6 +4,7 @@ import storage
 import worker
 import widgets/shortcuts
 import widgets/tooltips
+import ../bests/bests
 import ../hints/hint { hint_for }
 import ../play/game { Game }
 import ../play/snapshot { Snapshot }
@@ -15,7 +16,8 @@ import ./score { AreaBar, Score }
 import ./tray { Tray }
 import ./win_card { WinCard }
 
-// The board is saved under `name`. `children` is what the player is offered after a win.
+// The board and the best score are saved under `name`. `children` is what the player is offered
+// after a win.
 pub view TableView(name: Str, title: Str, puzzle: Puzzle, can_be_beaten: Bool, children: view()) {
   // Another tab's move replaces the game, so that Undo here can't erase it.
   live saved = storage.slot(
@@ -28,6 +30,7 @@ pub view TableView(name: Str, title: Str, puzzle: Puzzle, can_be_beaten: Bool, c
   var game = saved_game()
   var listener = shortcuts.Listener()
   live board = @game.board
+  live score = @game.score()
   live unanswered = @game.unanswered()
 
   fn saved_game() -> Game {
@@ -37,10 +40,15 @@ pub view TableView(name: Str, title: Str, puzzle: Puzzle, can_be_beaten: Bool, c
   task save {
     restart on @board
 
+    if @score is some(splits) { bests.count_win(name, splits) }
+
     // A tab that was frozen may have missed a whole game, which its next move mustn't replace.
     @saved.read_again()
     latest = Snapshot(@board)
     if latest != @saved.value { @saved.set(latest) }
+
+    // A smaller board may have made room for a win that was refused.
+    bests.save()
   }
 
   // A change to the board drops the question, which stops the search.
@@ -72,8 +80,15 @@ pub view TableView(name: Str, title: Str, puzzle: Puzzle, can_be_beaten: Bool, c
     <aside>
       <Score puzzle={puzzle} board={@game.board}/>
       <AreaBar board={@game.board}/>
-      if @game.score() is some(splits) {
-        <WinCard puzzle={puzzle} splits={splits} can_be_beaten={can_be_beaten}>children()</WinCard>
+      if @score is some(splits) {
+        <WinCard
+          puzzle={puzzle}
+          splits={splits}
+          best={bests.of(name)}
+          can_be_beaten={can_be_beaten}
+        >
+          children()
+        </WinCard>
       } else {
         <Tray game={edit @game}/>
       }

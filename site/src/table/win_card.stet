@@ -2,7 +2,7 @@
 import icons { Icon }
 import ../rules/puzzle { Puzzle }
 
-pub view WinCard(puzzle: Puzzle, splits: Int, can_be_beaten: Bool, children: view()) {
+pub view WinCard(puzzle: Puzzle, splits: Int, best: Int?, can_be_beaten: Bool, children: view()) {
   rating = puzzle.rate(splits)
 
   <section class="win" class.golden={rating == :under_par}>
@@ -14,7 +14,11 @@ pub view WinCard(puzzle: Puzzle, splits: Int, can_be_beaten: Bool, children: vie
       }
     </h2>
     <p>"It took {splits.with_noun("split", "splits")}, and par is {puzzle.par()}."</p>
-    if rating == :par and can_be_beaten { <p>"There's a way with fewer."</p> }
+    if best is some(fewest) and fewest < splits {
+      <p class="best">"Your best is {fewest.with_noun("split", "splits")}."</p>
+    } else if rating == :par and can_be_beaten {
+      <p>"There's a way with fewer."</p>
+    }
     children()
   </section>
 }

@@ -1,7 +1,12 @@
 import test_tabs { css, open_tab }
+import ../hints/positions { game_with }
+import ../play/helpers as play { pieces }
+import ../rules/levels { Level }
 import ../rules/records { better_solution }
 import ../rules/solutions { par_solution }
-import ./helpers { coach, expect_drawn, figures, solve, solve_by_keys }
+import ./helpers {
+  coach, expect_drawn, figures, open_game, solve, solve_by_keys, split_ducks_body, win_card,
+}
 
 with test_tabs
 
@@ -9,13 +14,11 @@ test "par is recognized, and a needless split goes over it" {
   set_time_limit(120s)
   tab = open_tab("/play/duck")
   solve(tab, par_solution(:duck))
-  expect tab.texts(css(".win :is(h2, p)")) == ["Right on par", "It took 3 splits, and par is 3."]
+  expect win_card(tab) == ["Right on par", "It took 3 splits, and par is 3."]
   expect tab.count(css(".golden")) == 0
-  tab.point_at(css("#mat"), 3.0, 9.0)
-  tab.pointer_down()
-  tab.pointer_up()
-  tab.click("Split")
-  expect tab.is_visible("Filled, 1 over par")
+  split_ducks_body(tab)
+  expect win_card(tab)
+    == ["Filled, 1 over par", "It took 4 splits, and par is 3.", "Your best is 3 splits."]
   tab.click("Next: Heart")
   expect tab.texts(css(".score dd")) == ["0", "9", "144"]
 }
@@ -24,7 +27,7 @@ test "beating par is recognized, until the last piece is taken back" {
   set_time_limit(120s)
   tab = open_tab("/play/sailboat")
   solve(tab, better_solution(:sailboat) else "")
-  expect tab.texts(css(".win :is(h2, p)")) == ["You beat par!", "It took 3 splits, and par is 4."]
+  expect win_card(tab) == ["You beat par!", "It took 3 splits, and par is 4."]
   expect tab.count(css(".golden")) == 1
   tab.click("Undo")
   expect tab.count(css(".win")) == 0
@@ -34,7 +37,7 @@ test "a level that needs flips can be won, and par that can be beaten says so" {
   set_time_limit(120s)
   tab = open_tab("/play/whirlwind")
   solve(tab, par_solution(:whirlwind))
-  expect tab.texts(css(".win :is(h2, p)"))
+  expect win_card(tab)
     == ["Right on par", "It took 5 splits, and par is 5.", "There's a way with fewer."]
   expect coach(tab) == "Every cell is covered exactly once."
   expect_drawn(tab, par_solution(:whirlwind))
@@ -45,9 +48,21 @@ test "the last level is won by the keyboard alone, with both its families, and l
   tab = open_tab("/play/hand_of_hands")
   solution = better_solution(:hand_of_hands) else ""
   solve_by_keys(tab, :hand_of_hands, solution)
-  expect tab.texts(css(".win :is(h2, p)")) == ["You beat par!", "It took 24 splits, and par is 25."]
+  expect win_card(tab) == ["You beat par!", "It took 24 splits, and par is 25."]
   expect figures(tab) == ["24", "25", "0"]
   expect ["boot", "mitten"].map(family => tab.count(css(".placed .family-{family}"))) == [32, 47]
   tab.click("See all the puzzles")
   expect tab.address() == "/"
+}
+
+test "a card names the best just when it's lower, in place of the way with fewer" {
+  (best, last_line) = each(
+    (1, "Your best is 1 split."),
+    (8, "Your best is 8 splits."),
+    (9, "There's a way with fewer."),
+    (10, "There's a way with fewer."),
+  )
+  tab = open_game(:heart, game_with(:heart, pieces(par_solution(:heart))))
+  tab.store(:local, "best.heart.{best}", "")
+  expect win_card(tab) == ["Right on par", "It took 9 splits, and par is 9.", last_line]
 }
