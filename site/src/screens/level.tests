@@ -1,10 +1,11 @@
 import json
 import test_tabs { BoundingBox, BrowserTab, css, open_blank_tab }
-import ../hints/positions { game_with }
+import ../hints/positions { best_known, game_with }
 import ../play/helpers as play { pieces }
 import ../play/snapshot { Snapshot }
 import ../rules/records { better_solution }
-import ../table/helpers { ask_for_hint, coach, figures, piles, solve_by_keys }
+import ../rules/solutions { par_solution }
+import ../table/helpers { ask_for_hint, coach, figures, piles, solve_by_keys, win_card }
 
 with test_tabs
 
@@ -84,6 +85,31 @@ test "nor is the tallest win card" {
   tab = open_on_phone("/play/whirlwind", 390, 800)
   tab.store(:local, "board.whirlwind", json.encode(Snapshot(Level.whirlwind.puzzle().solved)))
   expect tab.is_visible("There's a way with fewer.")
+  expect_to_fit_any_window(tab, "h1, #mat, .score, .win")
+}
+
+test "a card that names the best fits wherever it would without" {
+  set_time_limit(120s)
+  (level, best, heading) = each(
+    (Level.pyramid, 1, "Right on par"),
+    (Level.hand_of_hands, 23, "You beat par!"),
+    (Level.duck, 3, "Filled, 1 over par"),
+  )
+  var game = game_with(
+    level,
+    if level == :pyramid { pieces(par_solution(level)) } else { best_known(level) },
+  )
+  if level == :duck {
+    game.select(game.layers()[0])
+    game.run(:split)
+  }
+
+  tab = open_on_phone("/play/{level.name}", 320, 545)
+  tab.store(:local, "board.{level.name}", json.encode(Snapshot(game.board)))
+  without = tab.bounding_box(css(".win"))
+  expect win_card(tab)[0] == heading and tab.count(css(".best")) == 0
+  tab.store(:local, "best.{level.name}.{best}", "")
+  expect tab.count(css(".best")) == 1 and tab.bounding_box(css(".win")).height <= without.height
   expect_to_fit_any_window(tab, "h1, #mat, .score, .win")
 }
 

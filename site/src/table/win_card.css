@@ -6,4 +6,9 @@
   .win { gap: 0.4rem; padding: 0.7rem }
   .win h2 { font-size: 1.35rem }
   .win p { margin: 0 }
+
+  /* The line about the best takes its room from the spacing, so that the card grows no taller. */
+  .win:has(.best) { gap: 0.1rem; padding-block: 0.5rem; line-height: 1.3 }
+  .win:has(.best) h2 { margin: 0 }
+  .win .best { margin-bottom: 0.3rem }
 }

@@ -1,7 +1,6 @@
 import test_tabs { css, open_tab }
 import ../hints/positions { game_with }
 import ../play/helpers as play { pieces }
-import ../rules/levels { Level }
 import ../rules/records { better_solution }
 import ../rules/solutions { par_solution }
 import ./helpers {
