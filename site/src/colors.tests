@@ -5,6 +5,7 @@ import ./rules/family { Family }
 import ./rules/piece { Scale }
 
 const page_sheet: [u8] = embed "../style.css"
+const gallery_sheet: [u8] = embed "screens/gallery.css"
 const score_sheet: [u8] = embed "table/score.css"
 const win_sheet: [u8] = embed "table/win_card.css"
 
@@ -17,7 +18,7 @@ fn after(text: Str, marker: Str) -> Str {
 }
 
 fn declared(selector: Str, property: Str) -> Text {
-  sheets = concat([page_sheet, score_sheet, win_sheet]).utf8_lossy()
+  sheets = concat([page_sheet, gallery_sheet, score_sheet, win_sheet]).utf8_lossy()
   rule = after(sheets, "\n{selector} \{").cut('}').0.replace("\n", " ")
   after(rule, " {property}:").cut(';').0.trim()
 }
@@ -51,6 +52,16 @@ test "text can be read on the page and its panels, in the light and in the dark"
   expect contrast(color_of(".score .over", "color", scheme), surface) >= for_text
   golden = color_of(".golden", "background", scheme)
   expect contrast(color_of(".golden", "color", scheme), golden) >= for_text
+}
+
+test "a best and its marks can be read on the first screen" {
+  scheme = each(Scheme.all)
+  expect contrast(color_of(".trophy", "color", scheme), color_of("body", "background", scheme))
+    >= for_text
+
+  // The test above covers these two.
+  expect declared(".best", "color") == "var(--foreground)"
+  expect declared(".tick", "color") == "var(--primary-text)"
 }
 
 test "the silhouette stands out from the mat, and every piece from the silhouette" {

@@ -2,7 +2,9 @@
 import ./hints/hint { Hint }
 import ./play/game { Game, Refusal }
 import ./rules/family { Family }
+import ./rules/levels { Level }
 import ./rules/piece { Kind }
+import ./rules/puzzle { Rating }
 
 pub fn habit(family: Family) -> Str {
   match family {
@@ -18,6 +20,13 @@ pub fn habit(family: Family) -> Str {
 // Such as "3 medium chairs".
 pub fn counted(count: Int, kind: Kind) -> Text {
   "{count} {kind.scale.name} {if count == 1 { kind.family.name } else { kind.family.plural }}"
+}
+
+// `ratings` has the rating of each best, for the levels that have one.
+pub fn totals(ratings: [Rating]) -> Text {
+  filled = "{ratings.size} of {Level.all.size} filled"
+  under_par = ratings.count(rating => rating == :under_par)
+  if under_par == 0 { filled } else { "{filled}, {under_par} under par" }
 }
 
 // A sentence about what has just happened, or else about what to do next.

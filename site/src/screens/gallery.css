@@ -11,6 +11,8 @@
 .hero em { color: var(--primary-text) }
 .hero p { max-width: 30rem; margin: 1.25rem 0 1.75rem; font-size: 1.15rem; line-height: 1.55 }
 
+.totals { margin: 0 0 1rem; font: 600 1.3rem var(--font-heading); font-variant-numeric: lining-nums }
+
 .chapter {
   display: grid;
   grid-template-columns: 1.25fr repeat(3, minmax(0, 1fr));
@@ -38,6 +40,12 @@
 .level:hover :global(.thumbnail) { translate: 0 -4px; box-shadow: 0 10px 22px -8px #0008 }
 .level strong { font: 600 1.15rem var(--font-heading) }
 .level small { color: var(--muted-foreground); font-size: 0.85rem }
+
+/* Where a card is narrow, a best and its mark go to the next line together. */
+.best { color: var(--foreground); white-space: nowrap }
+.best :global(svg) { display: inline; width: 1.15em; height: 1.15em; margin-left: 0.25em; vertical-align: -0.2em }
+.trophy { color: light-dark(#94600a, #ffd45e) }
+.tick { color: var(--primary-text) }
 
 @media (max-width: 46rem) {
   .gallery { padding: 1rem 1rem 3rem }

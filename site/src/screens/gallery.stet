@@ -1,13 +1,19 @@
 // The first screen, where a puzzle is chosen.
+import icons { Icon }
+import ../bests/bests
 import ../drawing/pictures { Dissection, Thumbnail }
 import ../rules/family { Family }
 import ../rules/lattice { Spot }
 import ../rules/levels { Level }
 import ../rules/piece { Piece }
+import ../rules/puzzle { Puzzle }
 import ../words
 
 pub view Gallery() at "/" {
-  live cover = Level.hand_of_hands.puzzle()
+  // A puzzle is made by playing its solution, so the cards and the totals share these.
+  live puzzles = Map.of(Level.all, level => (level, level.puzzle()))
+  live cover = @puzzles[:hand_of_hands]
+  live ratings = @puzzles.filter_map((level, puzzle) => puzzle.rate(try bests.of(level.name)))
 
   <title>"Pieces Made of Themselves"</title>
   <main class="gallery">
@@ -21,13 +27,14 @@ pub view Gallery() at "/" {
       </div>
       <Thumbnail puzzle={@cover} pieces={@cover.solved.placed().filter(is_fingertip)}/>
     </header>
-    for family in Family.all { <Chapter family={family}/> }
+    if not @ratings.is_empty() { <p class="totals">{words.totals(@ratings)}</p> }
+    for family in Family.all { <Chapter family={family} puzzles={@puzzles}/> }
     <section class="chapter">
       <header>
         <h2>"And then"</h2>
         <p>"Two families at once, for a hand with tiny hands for fingers."</p>
       </header>
-      <LevelCard level={:hand_of_hands}/>
+      <LevelCard level={:hand_of_hands} puzzle={@cover}/>
     </section>
   </main>
 }
@@ -38,23 +45,39 @@ fn is_fingertip(piece: Piece) -> Bool {
   piece.lattice().spot(piece.pivot()).distance_to(palm) > 13.5
 }
 
-view Chapter(family: Family) {
+view Chapter(family: Family, puzzles: Map<Level, Puzzle>) {
   <section class="chapter">
     <header>
       <Dissection family={family}/>
       <h2>"The {family.name}"</h2>
       <p>{words.habit(family)}</p>
     </header>
-    for level in Level.all if level.chapter == family { <LevelCard level={level}/> }
+    for level in Level.all if level.chapter == family {
+      <LevelCard level={level} puzzle={puzzles[level]}/>
+    }
   </section>
 }
 
-view LevelCard(level: Level) {
-  live puzzle = level.puzzle()
-
+view LevelCard(level: Level, puzzle: Puzzle) {
   <a class="level" href="/play/{level.name}">
-    <Thumbnail puzzle={@puzzle} pieces={[]}/>
+    <Thumbnail puzzle={puzzle} pieces={[]}/>
     <strong>{level.title}</strong>
-    <small>"Par {@puzzle.par()}"</small>
+    <small>
+      "Par {puzzle.par()}"
+      if bests.of(level.name) is some(best) { " · " <Best puzzle={puzzle} splits={best}/> }
+    </small>
   </a>
+}
+
+view Best(puzzle: Puzzle, splits: Int) {
+  <span class="best">
+    "Best {splits}"
+    match puzzle.rate(splits) {
+      :under_par => <span class="trophy" role="img" aria-label="under par">
+        <Icon name={icons.trophy}/>
+      </span>
+      :par => <span class="tick" role="img" aria-label="on par"><Icon name={icons.check}/></span>
+      :over_par => {}
+    }
+  </span>
 }

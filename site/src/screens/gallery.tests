@@ -66,3 +66,38 @@ test "the gallery fits any window, and its picture shows the whole hand" {
   expect frame.x < hand.x and hand.x + hand.width < frame.x + frame.width
   expect frame.y < hand.y and hand.y + hand.height < frame.y + frame.height
 }
+
+test "a best under par has the trophy, one on par a tick, and one over par no mark" {
+  tab = open_tab("/")
+  for win in ["star.3", "sailboat.3", "fox.6", "no_such_level.1"] {
+    tab.store(:local, "best.{win}", "")
+  }
+
+  expect tab.texts(css(".chapter:nth-of-type(2) small"))
+    == ["Par 3 · Best 3", "Par 4 · Best 3", "Par 5 · Best 6"]
+  expect tab.name_of(css(".level:has(.tick svg)")) == "Star Par 3 · Best 3 on par"
+  expect tab.name_of(css(".level:has(.trophy svg)")) == "Sailboat Par 4 · Best 3 under par"
+  expect tab.count(css(".level small svg")) == 2 and tab.count(css(".level .face")) == 0
+  expect tab.texts(css(".totals")) == ["3 of 16 filled, 1 under par"]
+}
+
+test "with every level won, each best stays in its card, and the totals are above them all" {
+  set_time_limit(120s)
+  tab = open_tab("/")
+  for level in Level.all {
+    tab.store(:local, "best.{level.name}.{level.puzzle().par() - 1}", "")
+  }
+
+  expect tab.texts(css(".totals")) == ["16 of 16 filled, 16 under par"]
+  for width in [320, 390, 740, 768, 1280] {
+    tab.resize(width, 800)
+    expect not tab.overflows_horizontally(css("html"))
+    (totals, cards) = (tab.bounding_box(css(".totals")), tab.bounding_boxes(css(".level")))
+    expect totals.height < 40.0 and totals.y + totals.height <= cards[0].y
+    marks = tab.bounding_boxes(css(".trophy svg"))
+    for i, best in tab.bounding_boxes(css(".best")) {
+      expect cards[i].x <= best.x and best.x + best.width <= cards[i].x + cards[i].width + 0.5
+      expect best.height < 20.0 and best.overlaps(marks[i]) and marks[i].width >= 15.0
+    }
+  }
+}

@@ -73,10 +73,16 @@ pub fn solve(tab: BrowserTab, solution: Str) {
 
 // Selects the large chair of Duck's solution, and splits it where it lies.
 pub fn split_ducks_body(tab: BrowserTab) {
+  select_ducks_body(tab)
+  tab.click("Split")
+}
+
+pub fn select_ducks_body(tab: BrowserTab) {
+  // A tap would turn a piece that's already selected.
+  tab.press("escape")
   tab.point_at(css("#mat"), 3.0, 9.0)
   tab.pointer_down()
   tab.pointer_up()
-  tab.click("Split")
 }
 
 // The key that brings a piece nearer to where it should be, and the command that it should run.
@@ -98,15 +104,17 @@ fn next_key(piece: Piece, wanted: Piece) -> (Str, Command)? {
 // Plays a solution by the keyboard alone. A game is played beside it, to know where pieces are.
 pub fn solve_by_keys(tab: BrowserTab, level: Level, solution: Str) {
   var game = Game(level.puzzle())
-  for wanted in pieces(solution) {
-    choose(tab, edit game, wanted.kind)
-    tab.press("p")
-    game.run(:place)
-    while game.selected_tile() is some(tile)
-        and next_key(tile.piece, wanted) is some((key, command)) {
-      tab.press(key)
-      game.run(command)
-    }
+  for wanted in pieces(solution) { lay_by_keys(tab, edit game, wanted) }
+}
+
+pub fn lay_by_keys(tab: BrowserTab, edit game: Game, wanted: Piece) {
+  choose(tab, edit game, wanted.kind)
+  tab.press("p")
+  game.run(:place)
+  while game.selected_tile() is some(tile)
+      and next_key(tile.piece, wanted) is some((key, command)) {
+    tab.press(key)
+    game.run(command)
   }
 }
 

@@ -1,0 +1,123 @@
+import test_tabs { BrowserTab, css, open_tab }
+import ../drawing/paths
+import ../play/game { Game }
+import ../play/helpers { pieces }
+import ../rules/levels { Level }
+import ../rules/records { better_solution }
+import ../rules/solutions { par_solution }
+import ../table/helpers as table {
+  ask_for_hint, figures, lay_by_keys, press_keys, select_ducks_body, solve, solve_by_keys,
+  split_ducks_body, win_card,
+}
+
+with test_tabs
+
+// What the first screen says under a level's name, and then its mark, as a screen reader hears it.
+fn standing(tab: BrowserTab, level: Level) -> List<Text> {
+  line = ".level[href='/play/{level.name}'] small"
+  mark = css("{line} [role=img]")
+  if tab.count(mark) == 0 {
+    tab.texts(css(line))
+  } else {
+    tab.texts(css(line)) + [tab.name_of(mark)]
+  }
+}
+
+fn totals(tab: BrowserTab) -> List<Text> { tab.texts(css(".totals")) }
+
+// Plays the best solution that's known, from the start.
+fn win(tab: BrowserTab, level: Level) {
+  solve_by_keys(tab, level, better_solution(level) else par_solution(level))
+}
+
+test "a board that's one piece short leaves the first screen as it was" {
+  tab = open_tab("/")
+  expect totals(tab) == [] and standing(tab, :duck) == ["Par 3"]
+  before = tab.screen()
+  tab.click("Start with the duck")
+  solve_by_keys(tab, :duck, par_solution(:duck).cut_last(' ').0)
+  expect figures(tab) == ["3", "3", "3"]
+  tab.click("Puzzles")
+  expect tab.screen() == before
+}
+
+test "a best outlasts starting over and a reload" {
+  tab = open_tab("/play/duck")
+  win(tab, :duck)
+  tab.click("Start over")
+  tab.reload()
+  expect tab.count(css(".placed")) == 0
+  tab.click("Puzzles")
+  expect standing(tab, :duck) == ["Par 3 · Best 3", "on par"] and totals(tab) == ["1 of 16 filled"]
+}
+
+test "a worse win leaves the best alone, and the next level doesn't get it" {
+  set_time_limit(120s)
+  tab = open_tab("/play/duck")
+  win(tab, :duck)
+  split_ducks_body(tab)
+  expect win_card(tab)
+    == ["Filled, 1 over par", "It took 4 splits, and par is 3.", "Your best is 3 splits."]
+  tab.click("Next: Heart")
+  tab.click("Puzzles")
+  expect standing(tab, :duck) == ["Par 3 · Best 3", "on par"] and standing(tab, :heart) == ["Par 9"]
+}
+
+test "a first screen in another tab keeps up as a best improves" {
+  set_time_limit(120s)
+  (gallery, tab) = (open_tab("/"), open_tab("/play/duck"))
+  solve(tab, "chair L0@2,4")
+  split_ducks_body(tab)
+  solve(tab, par_solution(:duck).replace("L0@2,4 ", ""))
+  expect win_card(tab) == ["Filled, 1 over par", "It took 4 splits, and par is 3."]
+  expect standing(gallery, :duck) == ["Par 3 · Best 4"] and totals(gallery) == ["1 of 16 filled"]
+  select_ducks_body(tab)
+  tab.click("Merge")
+  expect standing(gallery, :duck) == ["Par 3 · Best 3", "on par"]
+}
+
+// Lays each piece that a hint outlines, on a level that's as it was dealt.
+fn follow_hints(tab: BrowserTab, level: Level) {
+  var game = Game(level.puzzle())
+  while game.score() is none {
+    ask_for_hint(tab)
+    outline = tab.attribute(css(".outlined path.line"), "d")
+    outlined = pieces(par_solution(level)).first_where(piece => paths.outline(piece) == outline)
+    lay_by_keys(tab, edit game, outlined else panic("it isn't one of par's"))
+  }
+}
+
+test "a win by hints counts, a better one outlasts Undo, and par's card then names it" {
+  set_time_limit(400s)
+  (gallery, tab) = (open_tab("/"), open_tab("/play/heart"))
+  follow_hints(tab, :heart)
+  expect win_card(tab)
+    == ["Right on par", "It took 9 splits, and par is 9.", "There's a way with fewer."]
+  expect standing(gallery, :heart) == ["Par 9 · Best 9", "on par"]
+  tab.click("Start over")
+  win(tab, :heart)
+  tab.click("Undo")
+  expect win_card(tab) == []
+  tab.click("Puzzles")
+  expect standing(tab, :heart) == ["Par 9 · Best 7", "under par"]
+  expect totals(tab) == ["1 of 16 filled, 1 under par"]
+
+  tab.back()
+  tab.click("Start over")
+  solve_by_keys(tab, :heart, par_solution(:heart))
+  expect win_card(tab)
+    == ["Right on par", "It took 9 splits, and par is 9.", "Your best is 7 splits."]
+}
+
+test "wins in two tabs both outlast them" {
+  set_time_limit(120s)
+  (first, second) = (open_tab("/play/duck"), open_tab("/play/heart"))
+  win(first, :duck)
+  win(second, :heart)
+  first.close()
+  second.close()
+  tab = open_tab("/")
+  expect standing(tab, :duck) == ["Par 3 · Best 3", "on par"]
+  expect standing(tab, :heart) == ["Par 9 · Best 7", "under par"]
+  expect totals(tab) == ["2 of 16 filled, 1 under par"]
+}
