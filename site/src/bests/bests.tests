@@ -1,7 +1,10 @@
-import test_tabs { BrowserTab, css, open_tab }
+import json
+import test_tabs { BrowserTab, css, open_blank_tab, open_tab, role }
 import ../drawing/paths
+import ../hints/positions { best_known, game_with }
 import ../play/game { Game }
 import ../play/helpers { pieces }
+import ../play/snapshot { Snapshot }
 import ../rules/levels { Level }
 import ../rules/records { better_solution }
 import ../rules/solutions { par_solution }
@@ -120,4 +123,61 @@ test "wins in two tabs both outlast them" {
   expect standing(tab, :duck) == ["Par 3 · Best 3", "on par"]
   expect standing(tab, :heart) == ["Par 9 · Best 7", "under par"]
   expect totals(tab) == ["2 of 16 filled, 1 under par"]
+}
+
+fn won_board(level: Level) -> Text {
+  json.encode(Snapshot(game_with(level, best_known(level)).board))
+}
+
+// A browser that has only this board, as the page left it before it kept bests.
+fn left_with(level: Level, board: Str) -> BrowserTab {
+  tab = open_blank_tab()
+  tab.store(:local, "board.{level.name}", board)
+  tab
+}
+
+test "a board that was left won counts, whether the first screen or its level is opened first" {
+  tab = left_with(:sailboat, won_board(:sailboat))
+  if each(true, false) {
+    tab.visit("/")
+    expect standing(tab, :sailboat) == ["Par 4 · Best 3", "under par"]
+    expect tab.stored(:local, "board.sailboat") == won_board(:sailboat)
+  }
+
+  tab.visit("/play/sailboat")
+  tab.click("Start over")
+  tab.visit("/")
+  expect standing(tab, :sailboat) == ["Par 4 · Best 3", "under par"]
+  expect totals(tab) == ["1 of 16 filled, 1 under par"]
+}
+
+test "a tab that still has the old page can win, and its Start over loses nothing" {
+  tab = open_tab("/")
+  tab.store(:local, "board.duck", won_board(:duck))
+  expect standing(tab, :duck) == ["Par 3 · Best 3", "on par"]
+  tab.store(:local, "board.duck", json.encode(Snapshot(Level.duck.puzzle().start())))
+  tab.reload()
+  expect standing(tab, :duck) == ["Par 3 · Best 3", "on par"]
+}
+
+test "a saved board that isn't a win gives no best, and the first screen leaves it alone" {
+  board = each(
+    "nonsense",
+    won_board(:heart),
+    won_board(:duck).replace("medium", "small"),
+    won_board(:duck).replace("\"x\":12", "\"x\":11"),
+  )
+  tab = left_with(:duck, board)
+  tab.visit("/")
+  expect standing(tab, :duck) == ["Par 3"] and totals(tab) == [] and tab.count(role(:alert)) == 0
+  expect tab.stored_keys(:local) == ["board.duck"] and tab.stored(:local, "board.duck") == board
+}
+
+test "sixteen boards that were left won all count" {
+  set_time_limit(120s)
+  tab = open_blank_tab()
+  for level in Level.all { tab.store(:local, "board.{level.name}", won_board(level)) }
+  tab.visit("/")
+  expect totals(tab) == ["16 of 16 filled, 13 under par"]
+  expect standing(tab, :hand_of_hands) == ["Par 25 · Best 24", "under par"]
 }

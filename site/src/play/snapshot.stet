@@ -22,6 +22,8 @@ pub data SavedTile {
 
 SavedTile is Json
 
+pub fn key_for(name: Str) -> Text { "board.{name}" }
+
 pub fn Snapshot.new(board: Board) -> Snapshot { Snapshot { tiles: board.listed().map(save) } }
 
 // Ten times as far as a drag can go, and far short of where the sums on a position would overflow.
@@ -30,6 +32,13 @@ const max_position = 10_000_000
 pub fn Snapshot.resume(self, puzzle: Puzzle) -> Game? {
   if @tiles.any(tile => max(Int(tile.x).abs(), Int(tile.y).abs()) > max_position) { return none }
   Game.resumed(puzzle, @tiles.map(load))
+}
+
+// The splits that a saved board took, if it can be resumed and is won.
+pub fn Snapshot.score(self, puzzle: Puzzle) -> Int? {
+  // A win uses every piece, so most boards needn't be made again.
+  if @tiles.any(tile => not tile.is_placed) { return none }
+  (try @resume(puzzle)).score()
 }
 
 // Saved text may come from another version of the page, or have been changed by hand.

@@ -1,7 +1,9 @@
 // The first screen, where a puzzle is chosen.
 import icons { Icon }
+import storage
 import ../bests/bests
 import ../drawing/pictures { Dissection, Thumbnail }
+import ../play/snapshot { Snapshot }
 import ../rules/family { Family }
 import ../rules/lattice { Spot }
 import ../rules/levels { Level }
@@ -59,6 +61,15 @@ view Chapter(family: Family, puzzles: Map<Level, Puzzle>) {
 }
 
 view LevelCard(level: Level, puzzle: Puzzle) {
+  live saved = storage.slot(snapshot.key_for(level.name), Snapshot { tiles: [] })
+
+  // A version of the page that kept no bests may have left this board won.
+  task count_saved_win {
+    restart on @saved.value
+
+    if @saved.value.score(puzzle) is some(splits) { bests.count_win(level.name, splits) }
+  }
+
   <a class="level" href="/play/{level.name}">
     <Thumbnail puzzle={puzzle} pieces={[]}/>
     <strong>{level.title}</strong>

@@ -21,7 +21,7 @@ import ./win_card { WinCard }
 pub view TableView(name: Str, title: Str, puzzle: Puzzle, can_be_beaten: Bool, children: view()) {
   // Another tab's move replaces the game, so that Undo here can't erase it.
   live saved = storage.slot(
-    "board.{name}",
+    snapshot.key_for(name),
     Snapshot(puzzle.start()),
     from_text: text => snapshot.read(text, puzzle),
     on.outside_change: @game = saved_game(),
