@@ -7,23 +7,19 @@ var saved = Storage.keys(:local)
 // Wins that the browser has refused to save. They still count in this tab.
 var unsaved = List<Text>()
 
-live other_tabs = storage.watch(wins.prefix, on.outside_change: read_again())
+live other_tabs = storage.watch(wins.prefix, on.outside_change: catch_up())
 
 pub fn of(name: Str) -> Int? { wins.best_in(@saved + @unsaved, name) }
 
-fn read_again() { @saved = Storage.keys(:local) }
-
 pub fn count_win(name: Str, splits: Size) {
-  // A tab that was frozen may have missed a better one.
-  read_again()
+  catch_up()
   if of(name) is some(best) and best <= splits { return }
   @unsaved.push(wins.key_for(name, splits))
-  save()
+  catch_up()
 }
 
-// Saves any win that hasn't been, if there's room.
-pub fn save() {
-  if @unsaved.is_empty() { return }
+// Saves any win that hasn't been, if there's room, and reads those that a frozen tab has missed.
+pub fn catch_up() {
   @unsaved.retain(key => not Storage.set(:local, key, ""))
-  read_again()
+  @saved = Storage.keys(:local)
 }

@@ -1,4 +1,5 @@
 import json
+import random
 import test_tabs { BrowserTab, css, open_blank_tab, open_tab, role }
 import ../drawing/paths
 import ../hints/positions { best_known, game_with }
@@ -9,8 +10,8 @@ import ../rules/levels { Level }
 import ../rules/records { better_solution }
 import ../rules/solutions { par_solution }
 import ../table/helpers as table {
-  ask_for_hint, figures, lay_by_keys, press_keys, select_ducks_body, solve, solve_by_keys,
-  split_ducks_body, win_card,
+  ask_for_hint, figures, lay_by_keys, open_game, press_keys, select_ducks_body, solve,
+  solve_by_keys, split_ducks_body, win_card,
 }
 
 with test_tabs
@@ -180,4 +181,76 @@ test "sixteen boards that were left won all count" {
   tab.visit("/")
   expect totals(tab) == ["16 of 16 filled, 13 under par"]
   expect standing(tab, :hand_of_hands) == ["Par 25 · Best 24", "under par"]
+}
+
+test "keeping a best costs Undo and Redo no step" {
+  var game = game_with(:duck, best_known(:duck))
+  game.select(game.layers()[0])
+  game.run(:right)
+  tab = open_game(:duck, game)
+  press_keys(tab, "n left")
+  expect win_card(tab)[0] == "Right on par" and tab.stored(:local, "board.duck") == won_board(:duck)
+  tab.press("ctrl+z")
+  expect tab.attribute("Undo", "aria-disabled") == "true" and win_card(tab) == []
+
+  // Nor does another tab's best.
+  tab.store(:local, "best.duck.2", "")
+  tab.press("ctrl+shift+z")
+  expect figures(tab) == ["3", "3", "0"] and tab.attribute("Redo", "aria-disabled") == "true"
+}
+
+test "a tab that missed another's best doesn't raise it, and shows it on its next screen" {
+  tab = open_tab("/play/duck")
+  tab.store(:local, "best.duck.2", "", is_heard: false)
+  win(tab, :duck)
+  expect win_card(tab).last() == "Your best is 2 splits."
+  tab.store(:local, "best.fox.5", "", is_heard: false)
+  tab.click("Start over")
+  tab.store(:local, "best.heart.7", "", is_heard: false)
+  tab.click("Puzzles")
+  expect standing(tab, :duck)[0] == "Par 3 · Best 2"
+  expect totals(tab) == ["3 of 16 filled, 2 under par"]
+}
+
+test "if a best can't be saved, the player plays on with it, and it's saved once there's room" {
+  tab = open_tab("/play/duck")
+  tab.set_storage_full(true)
+  win(tab, :duck)
+  expect win_card(tab)[0] == "Right on par" and tab.has_text(role(:alert), "save")
+  tab.click("Start over")
+  tab.click("Puzzles")
+  expect standing(tab, :duck) == ["Par 3 · Best 3", "on par"]
+  expect tab.stored(:local, "best.duck.3") is none
+  tab.click("Start with the duck")
+  tab.set_storage_full(false)
+  press_keys(tab, "n s")
+  tab.visit("/")
+  expect standing(tab, :duck) == ["Par 3 · Best 3", "on par"]
+}
+
+test "however two tabs play one level, a third shows the fewest splits of any card that they showed" {
+  set_time_limit(120s)
+  var rng = random.new(u32(each(0..4))), game = game_with(:duck, best_known(:duck))
+  for _ in 0..3 {
+    game.select(game.layers()[0])
+    game.run(:split)
+  }
+
+  tabs = [open_game(:duck, game), open_tab("/play/duck")]
+  gallery = open_tab("/")
+  keys = ["n s", "n m", "n m", "n n m", "n backspace ctrl+z", "ctrl+z", "ctrl+shift+z"]
+  var fewest = 6
+  for _ in 0..40 {
+    tab = tabs[rng.below(2)]
+    for key in keys[rng.below(keys.size)].words() {
+      tab.press(key)
+      if win_card(tab) != [] {
+        fewest = min(fewest, figures(tab)[0].to_int() else panic("it's a number"))
+      }
+
+      expect standing(gallery, :duck)[0] == "Par 3 · Best {fewest}"
+    }
+
+    if rng.below(10) == 0 { tab.reload() }
+  }
 }

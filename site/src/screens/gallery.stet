@@ -17,6 +17,8 @@ pub view Gallery() at "/" {
   live cover = @puzzles[:hand_of_hands]
   live ratings = @puzzles.filter_map((level, puzzle) => puzzle.rate(try bests.of(level.name)))
 
+  task catch_up { bests.catch_up() }
+
   <title>"Pieces Made of Themselves"</title>
   <main class="gallery">
     <header class="hero">

@@ -48,7 +48,7 @@ pub view TableView(name: Str, title: Str, puzzle: Puzzle, can_be_beaten: Bool, c
     if latest != @saved.value { @saved.set(latest) }
 
     // A smaller board may have made room for a win that was refused.
-    bests.save()
+    bests.catch_up()
   }
 
   // A change to the board drops the question, which stops the search.
