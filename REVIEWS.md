@@ -28,3 +28,36 @@ One small bug, and four gaps for the owner to decide on. A cell is (column, row)
 - The win card and the first screen at 320 pixels wide, and the card at 568 by 320, in dark mode.
 
 I tried no real phone, and no browser but Chromium.
+
+## 2027-01-09, of aeedad8
+
+A second review of the same code, so the findings above still stand. One more small bug, and five more gaps.
+
+### The bug
+
+**A flip that changes nothing wipes out Redo.**
+
+- Input: open Star afresh. Press N, P and the right arrow, and then Ctrl+Z. Press F, and then Ctrl+Shift+Z.
+- The right answer: the large boat moves right again. It's its own mirror image as it lies, so after the flip it has the same cells, outline and seams. README.md says that a move that changes nothing isn't a change, and calls it proved that such a command "costs neither Undo nor Redo a step".
+- What it did: Redo went dim at the flip, and then said "There's nothing to change." No piece or score is lost.
+
+### For the owner to decide
+
+1. **In a small window that's wider than it's tall, the mat all but vanishes.** It's 21 pixels across at 360 by 340, about what a phone's split screen gives, and 73 at 412 by 400. At 320 by 256, which is a 1280 by 1024 window zoomed to 400%, there's no mat at all. The tray and the buttons keep their size. These windows are smaller than those that README.md names.
+2. **On a phone, dragging a piece by one cell can turn it instead.** At 375 by 553 with touch, lay a large mitten on Hand of Hands, and drag it one cell, or 6 pixels, to the right. That counts as a tap, so it stays put, and a second try turns it. The same happens on Elephant and Giraffe, and at 390 by 664 on Hand of Hands. A phone has no arrow keys to use instead.
+3. **Without WebAssembly, no level opens.** With Chromium's `--js-flags=--jitless`, the first screen shows, but /play/duck has only "This page did not load fully." and an offer to reload. README.md names Wasm only for the hints' search. Some browsers' strict security settings turn it off.
+4. **Letter keys do nothing on a Russian layout.** The keys in the places of N and S, sent as "т" and "ы", neither select nor split. The buttons still work, and the page is in English.
+5. **A finger's drag from the tray back to the tray can lay the piece.** At 390 by 664 on Duck, drag from the large pile and let go within 5 pixels of that pile's top. The chair lands on the mat, since it's held above the finger. README.md gives such a drag as one that changes nothing.
+
+### What I tried, and found right
+
+All of it was on the built page in Chromium. I checked its answers against a solver of my own, which finds a piece's cells from its outline.
+
+- Hints in 1,016 random positions within README.md's limit. All 906 dead ends were real. Each of the 110 outlines led to the score that it named, which was par or better wherever that could be had. Where putting back one small or medium piece was enough, the marked piece was enough, apart from 10 positions that my solver couldn't settle.
+- Merge hints in 445 positions with several fours, some sharing a piece. The same four were marked however the pieces were ordered or faced, and selecting a shared piece merged just those four.
+- All sixteen levels won on par by following the hints, with only a finger and the buttons, at 390 by 664.
+- All 112 small pieces of Hand of Hands in one heap, where Hint and Merge took under 0.2 seconds. Also a nearly full mat with the processor slowed four times, 1,100 changes and then Undo to its limit, and 100 quick presses of H.
+- Large boots that hang wholly off a corner of the mat, in five windows. Part of each can still be pressed.
+- Next and then Back between levels, a saved board cut short, and a hint with the worker's script blocked.
+
+Touch and the keyboard's layout were emulated. I tried no real phone, screen reader or other browser.
