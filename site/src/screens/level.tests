@@ -5,17 +5,9 @@ import ../play/helpers as play { pieces }
 import ../play/snapshot { Snapshot }
 import ../rules/records { better_solution }
 import ../rules/solutions { par_solution }
-import ../table/helpers { ask_for_hint, coach, figures, piles, solve_by_keys, win_card }
+import ../table/helpers { ask_for_hint, coach, figures, open_on_phone, piles, solve_by_keys, win_card }
 
 with test_tabs
-
-fn open_on_phone(address: Str, width: Int, height: Int) -> BrowserTab {
-  tab = open_blank_tab()
-  tab.add_touch_screen()
-  tab.resize(width, height)
-  tab.visit(address)
-  tab
-}
 
 // Expects each of these parts to be wholly in the window, and clear of the others.
 fn expect_laid_out(tab: BrowserTab, parts: Str, width: Int, height: Int) {

@@ -25,9 +25,28 @@ pub fn ask_for_hint(tab: BrowserTab) {
   expect becomes_true(2s, () => tab.count(css(".marks")) == 1)
 }
 
+pub fn open_on_phone(address: Str, width: Int, height: Int) -> BrowserTab {
+  tab = open_blank_tab()
+  tab.add_touch_screen()
+  tab.resize(width, height)
+  tab.visit(address)
+  tab
+}
+
+pub fn store_game(tab: BrowserTab, level: Level, game: Game) {
+  tab.store(:local, "board.{level.name}", json.encode(Snapshot(game.board)))
+}
+
+// The pieces on the mat, as the page has saved them.
+pub fn saved_pieces(tab: BrowserTab, level: Level) -> List<Piece> {
+  text = tab.stored(:local, "board.{level.name}") else panic("nothing is saved")
+  game = json.decode<Snapshot>(text).resume(level.puzzle()) else panic("it can't be resumed")
+  game.board.placed()
+}
+
 pub fn open_game(level: Level, game: Game) -> BrowserTab {
   tab = open_blank_tab()
-  tab.store(:local, "board.{level.name}", json.encode(Snapshot(game.board)))
+  store_game(tab, level, game)
   tab.visit("/play/{level.name}")
   tab
 }

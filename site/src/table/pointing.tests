@@ -1,5 +1,11 @@
 import test_tabs { BrowserTab, css, open_tab, wait }
-import ./helpers { carry, coach, figures, piles, press_keys }
+import ../hints/positions { game_with }
+import ../play/helpers as play { pieces }
+import ../rules/lattice { Point, Spot }
+import ../rules/levels { Level }
+import ./helpers {
+  carry, coach, figures, open_on_phone, piles, press_keys, saved_pieces, store_game,
+}
 
 with test_tabs
 
@@ -120,6 +126,25 @@ test "a tap may wander a few pixels, and further with a finger, and still turn a
   }
 
   expect figures(tab)[2] == bare
+}
+
+fn swipe(tab: BrowserTab, from: Spot, cells_right: F64) {
+  tab.finger_down(mat, from.x, from.y)
+  tab.finger_move(mat, from.x + cells_right, from.y)
+  tab.finger_up()
+}
+
+test "on a small phone, a drag of one cell moves a piece, and a wobble of 3 pixels turns it" {
+  mitten = pieces("mitten L0@15,18")[0]
+  game = game_with(:hand_of_hands, [mitten])
+  tab = open_on_phone("/play/hand_of_hands", 375, 553)
+  store_game(tab, :hand_of_hands, game)
+  for x in [17.0, 18.0] { swipe(tab, Spot { x, y: 26.0 }, 1.0) }
+  moved = mitten.moved(Point { x: 2 })
+  expect saved_pieces(tab, :hand_of_hands) == [moved] and coach(tab).starts_with("That fits.")
+
+  swipe(tab, Spot { x: 19.0, y: 26.0 }, 3.0 * game.mat.side / tab.bounding_box(mat).width)
+  expect saved_pieces(tab, :hand_of_hands) == [moved.turned(1)]
 }
 
 test "the right button doesn't turn a piece, on the mat or in the tray" {
