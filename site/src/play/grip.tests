@@ -1,6 +1,7 @@
 import random
 import ../rules/board { Board, Tile }
 import ../rules/family { Family }
+import ../rules/lattice { Point }
 import ../rules/levels { Level }
 import ../rules/records { better_solution }
 import ../rules/solutions { par_solution }
@@ -66,6 +67,54 @@ test "a press takes the smallest piece under it, or one that it just misses, or 
     press_mat(edit game, pointer_at(Spot { x, y }))
     expect game.selected_tile()?.piece == expected
     cancel(edit game, 1)
+  }
+}
+
+// A game with one piece on the mat, which is selected.
+fn with_one_laid(level: Level) -> (Game, Piece) {
+  var game = Game(level.puzzle())
+  for command in [Command.select_next, :place] { game.run(command) }
+  piece = game.board.placed()[0]
+  (game, piece)
+}
+
+// The slacks go from a mouse's on a big screen to a finger's on the smallest mat.
+const slacks = [0.05, 0.3, 0.7, 0.8, 1.0, 1.45, 1.8]
+
+test "a drag to a neighboring cell never turns a piece, on any level, however small the cells" {
+  (start, piece) = with_one_laid(each(Level.all))
+  lattice = piece.lattice()
+  from = lattice.center(piece.cells()[0])
+  for slack in slacks {
+    for facing in lattice.facings()[..lattice.turns] {
+      var game = copy start
+      step = lattice.face(Point { x: 1 }, facing)
+      press_mat(edit game, Pointer { id: 1, spot: from, slack })
+      move(edit game, Pointer { id: 1, spot: from.plus(lattice.spot(step)), slack })
+      release(edit game, 1)
+      expect game.board.placed() == [landing(piece, middle_of(piece.moved(step)), game.room_for(0))]
+    }
+  }
+}
+
+test "a press becomes a drag at its slack, or on the mat at three quarters of a cell if that's less" {
+  (start, piece) = with_one_laid(each(Level.duck, Level.star))
+  is_on_mat = each(true, false)
+  from = piece.lattice().center(piece.cells()[0])
+  for slack in slacks {
+    for distance in [0.04, 0.06, 0.5, 0.74, 0.76, 0.9, 1.5, 1.9] {
+      var game = copy start
+      pointer = Pointer { id: 1, spot: from, slack }
+      if is_on_mat {
+        press_mat(edit game, pointer)
+      } else {
+        press_pile(edit game, piece.kind, pointer, 0.0)
+      }
+
+      away = Spot { x: 0.6 * distance, y: -0.8 * distance }
+      move(edit game, Pointer { ..pointer, spot: from.plus(away) })
+      expect game.grip?.is_dragging == (distance > slack or (is_on_mat and distance > 0.75))
+    }
   }
 }
 
