@@ -5,6 +5,9 @@ import ../rules/piece { Kind, Piece }
 import ./game { Game, is_recorded, is_untouched, moves_only }
 import ./landing { landing }
 
+// On a phone a cell can be narrower than a finger's slack, and a move of one cell is still a drag.
+const longest_tap_on_mat = 0.75
+
 // `slack` is how far it may wander during a tap, or miss a piece by.
 pub data Pointer { id: Int, spot: Spot, slack: F64 }
 
@@ -70,7 +73,9 @@ pub fn move(edit game: Game, pointer: Pointer) {
 
   held = game.grip else return
   if held.pointer.id != pointer.id { return }
-  if held.is_dragging or pointer.spot.distance_to(held.pointer.spot) > pointer.slack {
+  is_on_mat = game.board.tile(held.tile).is_placed
+  longest_tap = if is_on_mat { min(pointer.slack, longest_tap_on_mat) } else { pointer.slack }
+  if held.is_dragging or pointer.spot.distance_to(held.pointer.spot) > longest_tap {
     game.set_grip(Grip { ..held, pointer, is_dragging: true })
   }
 }
