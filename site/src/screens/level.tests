@@ -5,7 +5,9 @@ import ../play/helpers as play { pieces }
 import ../play/snapshot { Snapshot }
 import ../rules/records { better_solution }
 import ../rules/solutions { par_solution }
-import ../table/helpers { ask_for_hint, coach, figures, open_on_phone, piles, solve_by_keys, win_card }
+import ../table/helpers {
+  ask_for_hint, coach, figures, open_on_phone, piles, solve_by_finger, solve_by_keys, win_card,
+}
 
 with test_tabs
 
@@ -103,6 +105,33 @@ test "a card that names the best fits wherever it would without" {
   tab.store(:local, "best.{level.name}.{best}", "")
   expect tab.count(css(".best")) == 1 and tab.bounding_box(css(".win")).height <= without.height
   expect_to_fit_any_window(tab, "h1, #mat, .score, .win")
+}
+
+test "in a small window the mat is 200 pixels across, and nothing scrolls sideways" {
+  tab = open_on_phone("/play/{each("duck", "hand_of_hands")}", 390, 800)
+  for (width, height) in [(320, 256), (360, 340), (412, 400), (480, 320), (500, 480)] {
+    tab.resize(width, height)
+    expect shorter_side(tab.bounding_box(css("#mat"))) >= 200.0
+    expect not tab.overflows_horizontally(css("html"))
+  }
+}
+
+// Scrolls down, as a finger that starts on this part does.
+fn swipe_up(tab: BrowserTab, part: Str, pixels: F64) {
+  tab.finger_down(css(part), 5.0, 5.0)
+  tab.finger_move(css(part), 5.0, 5.0 - pixels)
+  tab.finger_up()
+}
+
+test "in the smallest window, Duck can be won by finger, and its card scrolled to" {
+  set_time_limit(120s)
+  tab = open_on_phone("/play/duck", 320, 256)
+  solve_by_finger(tab, :duck, par_solution(:duck))
+  expect win_card(tab) == ["Right on par", "It took 3 splits, and par is 3."]
+  swipe_up(tab, ".score", 200.0)
+  expect_laid_out(tab, ".win :is(h2, p, a)", 320, 256)
+  tab.tap("Next: Heart")
+  expect figures(tab) == ["0", "9", "144"]
 }
 
 test "on a phone, a piece that's dragged from the tray is held above the finger" {

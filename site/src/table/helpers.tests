@@ -149,6 +149,38 @@ fn choose(tab: BrowserTab, edit game: Game, kind: Kind) {
   game.select(game.top_of(kind))
 }
 
+// Plays a solution that needs no flips by the buttons, and by a finger's drags from the tray.
+pub fn solve_by_finger(tab: BrowserTab, level: Level, solution: Str) {
+  var game = Game(level.puzzle())
+  for wanted in pieces(solution) {
+    tap_pile(tab, edit game, wanted.kind)
+    while game.selected_tile()?.piece.facing != wanted.facing {
+      tab.tap("Turn")
+      game.run(:turn)
+    }
+
+    // The piece is held 45 pixels above the finger.
+    spot = wanted.lattice().spot(wanted.pivot())
+    lift = 45.0 * game.mat.side / tab.bounding_box(css("#mat")).width
+    tab.finger_down(pile_of(wanted.kind), 20.0, 20.0)
+    tab.finger_move(css("#mat"), spot.x, spot.y + lift)
+    tab.finger_up()
+    game.lay(game.selected else panic("it was tapped"), wanted)
+  }
+}
+
+// As `choose` does, by finger. A pile that's selected isn't tapped, since that would turn it.
+fn tap_pile(tab: BrowserTab, edit game: Game, kind: Kind) {
+  if game.top_of(kind) is none {
+    tap_pile(tab, edit game, parent_of(kind))
+    tab.tap("Split")
+    game.run(:split)
+  }
+
+  if game.selected != game.top_of(kind) { tab.tap(pile_of(kind)) }
+  game.select(game.top_of(kind))
+}
+
 // Points at both ends of each piece, and expects that the browser has drawn one of its kind there.
 pub fn expect_drawn(tab: BrowserTab, solution: Str) {
   tab.set_reduced_motion(true)
