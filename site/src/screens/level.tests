@@ -6,7 +6,8 @@ import ../play/snapshot { Snapshot }
 import ../rules/records { better_solution }
 import ../rules/solutions { par_solution }
 import ../table/helpers {
-  ask_for_hint, coach, figures, open_on_phone, piles, solve_by_finger, solve_by_keys, win_card,
+  ask_for_hint, coach, figures, open_game, open_on_phone, piles, solve_by_finger, solve_by_keys,
+  win_card,
 }
 
 with test_tabs
@@ -113,6 +114,39 @@ test "in a small window the mat is 200 pixels across, and nothing scrolls sidewa
     tab.resize(width, height)
     expect shorter_side(tab.bounding_box(css("#mat"))) >= 200.0
     expect not tab.overflows_horizontally(css("html"))
+  }
+}
+
+// Nothing is cut off at the sides or the end of the page, or spills out of its own box.
+fn expect_in_reach(tab: BrowserTab, width: Int) {
+  page = tab.bounding_box(css("main"))
+  parts = "h1, header :is(a, button), #mat, .score, .pile, .win, .tools button, .coach, .area"
+  expect_laid_out(tab, parts, width, page.height.ceil().to_int() else panic("it has a height"))
+  expect not tab.overflows_horizontally(css(".score, .pile, .win, .tools button"))
+}
+
+test "from 320 by 256 up, the mat is a square of 200 pixels or more, and all else is in reach" {
+  set_time_limit(240s)
+  (level, is_won) =
+    each((Level.duck, false), (Level.hand_of_hands, false), (Level.hand_of_hands, true))
+
+  // With a mouse, the header has one more button.
+  tab = open_game(level, game_with(level, if is_won { best_known(level) } else { [] }))
+  for width in [320, 360, 412, 479, 480, 539, 559, 560, 630, 737] {
+    for height in [256, 291, 340, 478, 625] {
+      tab.resize(width, height)
+      mat = tab.bounding_box(css("#mat"))
+      expect shorter_side(mat) >= 200.0 and (mat.width - mat.height).abs() < 1.0
+      expect_in_reach(tab, width)
+    }
+  }
+}
+
+test "in the roomier of the small windows, nothing has to be scrolled to" {
+  tab = open_on_phone("/play/{each("duck", "hand_of_hands")}", 390, 800)
+  for (width, height) in [(412, 400), (480, 320), (500, 480), (540, 320), (640, 300)] {
+    tab.resize(width, height)
+    expect_laid_out(tab, "h1, a, button, #mat, .score, .coach", width, height)
   }
 }
 
