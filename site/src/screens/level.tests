@@ -6,8 +6,8 @@ import ../play/snapshot { Snapshot }
 import ../rules/records { better_solution }
 import ../rules/solutions { par_solution }
 import ../table/helpers {
-  ask_for_hint, coach, figures, open_game, open_on_phone, piles, solve_by_finger, solve_by_keys,
-  win_card,
+  ask_for_hint, coach, figures, open_game, open_on_phone, piles, press_keys, solve_by_finger,
+  solve_by_keys, win_card,
 }
 
 with test_tabs
@@ -132,6 +132,9 @@ test "from 320 by 256 up, the mat is a square of 200 pixels or more, and all els
 
   // With a mouse, the header has one more button.
   tab = open_game(level, game_with(level, if is_won { best_known(level) } else { [] }))
+
+  // "Put back" is the widest label.
+  press_keys(tab, "n p")
   for width in [320, 360, 412, 479, 480, 539, 559, 560, 630, 737] {
     for height in [256, 291, 340, 478, 625] {
       tab.resize(width, height)
@@ -150,19 +153,17 @@ test "in the roomier of the small windows, nothing has to be scrolled to" {
   }
 }
 
-// Scrolls down, as a finger that starts on this part does.
-fn swipe_up(tab: BrowserTab, part: Str, pixels: F64) {
-  tab.finger_down(css(part), 5.0, 5.0)
-  tab.finger_move(css(part), 5.0, 5.0 - pixels)
-  tab.finger_up()
-}
-
 test "in the smallest window, Duck can be won by finger, and its card scrolled to" {
   set_time_limit(120s)
   tab = open_on_phone("/play/duck", 320, 256)
   solve_by_finger(tab, :duck, par_solution(:duck))
   expect win_card(tab) == ["Right on par", "It took 3 splits, and par is 3."]
-  swipe_up(tab, ".score", 200.0)
+
+  // From the top of the page, one swipe beside the mat brings the whole card into view.
+  tab.scroll_by(css(".score"), 0.0, -1000.0)
+  tab.finger_down(css("main"), 270.0, 240.0)
+  tab.finger_move(css("main"), 270.0, 20.0)
+  tab.finger_up()
   expect_laid_out(tab, ".win :is(h2, p, a)", 320, 256)
   tab.tap("Next: Heart")
   expect figures(tab) == ["0", "9", "144"]

@@ -12,6 +12,7 @@
 
 @media (max-width: 46rem) and (orientation: portrait), (max-height: 39rem) {
   .score div { display: flex; gap: 0.4rem; align-items: baseline; justify-content: center }
+  .score dt { white-space: nowrap }
   .score dd { font-size: 1.4rem }
   .area { order: 1 }
 }

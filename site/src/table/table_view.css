@@ -1,8 +1,9 @@
-/* The mat is as large a square as the window has room for. */
+/* The mat is as large a square as the window has room for, and never under --least-mat. */
 .table {
+  --least-mat: 200px;
   --side: 21rem;
   display: grid;
-  grid-template-columns: minmax(0, calc(100dvh - 5.75rem)) var(--side);
+  grid-template-columns: minmax(0, max(var(--least-mat), 100dvh - 5.75rem)) var(--side);
   grid-template-rows: auto 1fr;
   gap: 0.6rem 1.75rem;
   justify-content: center;
@@ -23,7 +24,7 @@ aside { display: flex; flex-direction: column; gap: 1rem; z-index: 1 }
 }
 
 @media (max-width: 46rem) and (orientation: portrait), (max-height: 39rem) {
-  .table { --side: 19rem; gap: 0.4rem 1rem; padding: 0.3rem 0.6rem 0.6rem }
+  .table { --side: min(19rem, 100% - var(--least-mat) - 1rem); gap: 0.4rem 1rem; padding: 0.3rem 0.6rem 0.6rem }
   h1 { margin: 0 0.2rem; font-size: 1.25rem }
   aside { gap: 0.5rem }
   .coach { font-size: 0.9rem }
@@ -36,4 +37,17 @@ aside { display: flex; flex-direction: column; gap: 1rem; z-index: 1 }
     grid-template-rows: auto auto 1fr;
   }
   .table > :global(.mat) { width: min(100%, var(--mat-side)); margin-inline: auto }
+}
+
+/* In a small, wide window only the tray stays beside the mat, so that a drag needs no scrolling. */
+@media (width < 480px) and (orientation: landscape) {
+  .table {
+    grid-template-columns: max(var(--least-mat), min(100dvh - 14rem, 100% - 7rem)) minmax(0, 1fr);
+    grid-template-rows: none;
+    gap: 0.35rem 0.5rem;
+    align-content: start;
+  }
+  aside { display: contents }
+  aside > :global(*) { grid-column: 1 / -1; z-index: 1 }
+  aside > :global(.tray) { grid-area: 2 / 2; align-self: stretch }
 }

@@ -30,3 +30,10 @@
   .mixed { grid-template-columns: repeat(6, minmax(0, 1fr)) }
   .mixed .size { display: none }
 }
+
+/* Beside the mat in a small, wide window, each family has a column. */
+@media (width < 480px) and (orientation: landscape) {
+  .tray { grid-template: repeat(3, 1fr) / none; grid-auto-columns: minmax(0, 1fr); grid-auto-flow: column }
+  .pile { align-content: center }
+  .pile > svg { max-width: 2rem }
+}
