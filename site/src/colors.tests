@@ -54,6 +54,22 @@ test "text can be read on the page and its panels, in the light and in the dark"
   expect contrast(color_of(".golden", "color", scheme), golden) >= for_text
 }
 
+// What the score's words are seen against, where something of this color lies under them.
+fn behind_score(under: Color, scheme: Scheme) -> Color {
+  backing = ".score :is(dt, dd)"
+  if score_sheet.contains("\n{backing} \{") {
+    color_of(backing, "background", scheme)
+  } else {
+    under
+  }
+}
+
+test "Par can be read over a large chair" {
+  scheme = each(Scheme.all)
+  behind = behind_score(color_of(".family-chair", "--large", scheme), scheme)
+  expect contrast(color_for(:muted_foreground, scheme), behind) >= for_text
+}
+
 test "a best and its marks can be read on the first screen" {
   scheme = each(Scheme.all)
   expect contrast(color_of(".trophy", "color", scheme), color_of("body", "background", scheme))

@@ -6,8 +6,8 @@ import ../play/snapshot { Snapshot }
 import ../rules/records { better_solution }
 import ../rules/solutions { par_solution }
 import ../table/helpers {
-  ask_for_hint, coach, figures, open_game, open_on_phone, piles, press_keys, solve_by_finger,
-  solve_by_keys, win_card,
+  ask_for_hint, coach, figures, open_game, open_on_phone, piles, press_keys, saved_pieces,
+  solve_by_finger, solve_by_keys, win_card,
 }
 
 with test_tabs
@@ -167,6 +167,21 @@ test "in the smallest window, Duck can be won by finger, and its card scrolled t
   expect_laid_out(tab, ".win :is(h2, p, a)", 320, 256)
   tab.tap("Next: Heart")
   expect figures(tab) == ["0", "9", "144"]
+}
+
+test "a chair that hangs over the score can be dragged back up, even by the part under Par" {
+  tab = open_on_phone("/play/duck", 375, 667)
+  tab.set_reduced_motion(true)
+  press_keys(tab, "n p {"down ".repeat(14)}")
+  expect saved_pieces(tab, :duck) == pieces("chair L0@3,10") and figures(tab) == ["0", "3", "88"]
+
+  // The mat is 17 cells across.
+  cell = tab.bounding_box(css("#mat")).width / 17.0
+  par = tab.bounding_box(css("dt", text: "Par"))
+  tab.finger_down(css("main"), par.x + 5.0, par.y + 5.0)
+  tab.finger_move(css("main"), par.x + 5.0 - cell, par.y + 5.0 - 6.0 * cell)
+  tab.finger_up()
+  expect figures(tab) == ["0", "3", "48"]
 }
 
 test "on a phone, a piece that's dragged from the tray is held above the finger" {
