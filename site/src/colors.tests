@@ -70,6 +70,24 @@ test "Par can be read over a large chair" {
   expect contrast(color_for(:muted_foreground, scheme), behind) >= for_text
 }
 
+test "every part of the score can be read over any piece, the mat and the stripes" {
+  scheme = each(Scheme.all)
+  fills = Family.all.flat_map(family => {
+    Scale.all.map(scale => color_of(".family-{family.name}", "--{scale.name}", scheme))
+  })
+
+  inks = [
+    color_for(:foreground, scheme),
+    color_for(:muted_foreground, scheme),
+    color_of(".score .over", "color", scheme),
+  ]
+  for under in fills + ["var(--ink)", "var(--mat)", "#4a0410"].map(it => resolve(it, scheme)) {
+    for ink in inks {
+      expect contrast(ink, behind_score(under, scheme)) >= for_text
+    }
+  }
+}
+
 test "a best and its marks can be read on the first screen" {
   scheme = each(Scheme.all)
   expect contrast(color_of(".trophy", "color", scheme), color_of("body", "background", scheme))

@@ -184,6 +184,31 @@ test "a chair that hangs over the score can be dragged back up, even by the part
   expect figures(tab) == ["0", "3", "48"]
 }
 
+test "in each layout, the pointer reaches a piece wherever it lies under the score" {
+  (width, height, hanging) = each(
+    (375, 667, "chair L0@-4,10 L0@9,10"),
+    (360, 340, "chair L0@-4,10 L0@9,10"),
+    (568, 320, "chair L1@19,-2"),
+    (1280, 800, "chair L1@19,-2"),
+  )
+  game = game_with(:duck, pieces(hanging))
+  tab = open_game(:duck, game)
+  tab.resize(width, height)
+  tab.set_reduced_motion(true)
+  mat = tab.bounding_box(css("#mat"))
+  var covered = 0
+  for word in tab.bounding_boxes(css(".score :is(dt, dd)")) {
+    (x, y) = (word.x + word.width / 2.0, word.y + word.height / 2.0)
+    spot = game.mat.spot_at((x - mat.x) / mat.width, (y - mat.y) / mat.height)
+    if not game.board.placed().any(piece => piece.contains(spot)) { continue }
+    tab.point_at(css("main"), x, y)
+    expect tab.count(css(".placed:hover")) == 1
+    covered += 1
+  }
+
+  expect covered >= 2
+}
+
 test "on a phone, a piece that's dragged from the tray is held above the finger" {
   tab = open_on_phone("/play/duck", 390, 800)
   tab.finger_down("2 large chairs", 40.0, 30.0)
