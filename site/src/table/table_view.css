@@ -15,7 +15,11 @@
 
 header { grid-column: 1 / -1; display: flex; align-items: center; gap: 0.1rem; z-index: 1 }
 h1 { flex: 1; margin: 0 0.5rem; font-size: 1.8rem; line-height: 1 }
-aside { display: flex; flex-direction: column; gap: 1rem; z-index: 1 }
+aside { display: flex; flex-direction: column; gap: 1rem; pointer-events: none }
+aside > :global(*) { z-index: 1; pointer-events: auto }
+
+/* The score stays on top even during a drag, and a press goes through it to a hanging piece. */
+aside > :global(.score) { z-index: 3; pointer-events: none }
 .coach { min-height: 3em; margin: 0; line-height: 1.45 }
 
 @media (max-width: 60rem), (max-height: 39rem) {
@@ -48,6 +52,6 @@ aside { display: flex; flex-direction: column; gap: 1rem; z-index: 1 }
     align-content: start;
   }
   aside { display: contents }
-  aside > :global(*) { grid-column: 1 / -1; z-index: 1 }
+  aside > :global(*) { grid-column: 1 / -1 }
   aside > :global(.tray) { grid-area: 2 / 2; align-self: stretch }
 }
