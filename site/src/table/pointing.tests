@@ -3,8 +3,9 @@ import ../hints/positions { game_with }
 import ../play/helpers as play { pieces }
 import ../rules/lattice { Point, Spot }
 import ../rules/levels { Level }
+import ../rules/solutions { par_solution }
 import ./helpers {
-  carry, coach, figures, open_on_phone, piles, press_keys, saved_pieces, store_game,
+  carry, coach, figures, open_game, open_on_phone, piles, press_keys, saved_pieces, store_game,
 }
 
 with test_tabs
@@ -145,6 +146,24 @@ test "on a small phone, a drag of one cell moves a piece, and a wobble of 3 pixe
 
   swipe(tab, Spot { x: 19.0, y: 26.0 }, 3.0 * game.mat.side / tab.bounding_box(mat).width)
   expect saved_pieces(tab, :hand_of_hands) == [moved.turned(1)]
+}
+
+test "however the beak is put back, Merge lifts the three small chairs nearest to where it lay" {
+  tab = open_game(:duck, game_with(:duck, pieces(par_solution(:duck))))
+  tab.point_at(mat, 1.5, 2.5)
+  tab.pointer_down()
+  if each(some((18.0, 5.0)), (12.0, 14.8), none) is some((x, y)) {
+    tab.point_at(mat, x, y)
+    tab.pointer_up()
+  } else {
+    tab.pointer_up()
+    tab.click("Put back")
+  }
+
+  tab.click("Merge")
+  expect piles(tab) == "×0 ×1 ×0"
+  expect Set.of(saved_pieces(tab, :duck))
+    == Set.of(pieces("chair L0@2,4 M0@2,0 M3@10,10 S3@12,6 S0@9,6 S2@12,8 S1@12,10"))
 }
 
 test "the right button doesn't turn a piece, on the mat or in the tray" {
