@@ -353,9 +353,13 @@ spec fn has_new_step(before: Game, after: Game) -> Bool {
 }
 
 // One tile may lie differently, but it's the same kind, and the others and the score are the same.
+// If it ends up in the tray, it remembers where it last lay, which is what a merge goes by.
 pub spec fn moves_only(id: Int, before: Board, after: Board) -> Bool {
   after.splits == before.splits
     and after.tiles.get(id)?.piece.kind == before.tiles.get(id)?.piece.kind
+    and (after.tiles.get(id) is not some(tile)
+      or tile.is_placed
+      or tile.piece.pivot() == before.tiles[id].piece.pivot())
     and every other: Int {
       other == id or after.tiles.get(other) == before.tiles.get(other)
     }

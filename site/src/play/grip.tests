@@ -1,4 +1,6 @@
+import math { tau }
 import random
+import ../hints/positions { game_with }
 import ../rules/board { Board, Tile }
 import ../rules/family { Family }
 import ../rules/lattice { Point }
@@ -194,6 +196,39 @@ test "no mix of drags and commands loses a piece, and undo retraces it" (seed: u
     expect cells_by_family(game.board) == cells_by_family(boards[0])
     expect game.board.placed().all(piece => game.mat.holds(piece))
     expect game.selected is none or game.selected_tile() is not none
+  }
+}
+
+// The tiles that a merge of this one uses up.
+fn merged_with(take game: Game, id: Int) -> List<Int> {
+  before = game.board.tiles.keys()
+  game.select(id)
+  game.run(:merge)
+  before.filter(other => not game.board.tiles.has(other))
+}
+
+test "a merge takes the same partners, wherever off the mat its piece was let go" (seed: u32) {
+  var rng = random.new(seed)
+  level = Level.all[rng.below(Level.all.size)]
+  var game = game_with(level, pieces(par_solution(level)))
+  id = game.layers()[rng.below(game.layers().size)]
+  piece = game.board.tile(id).piece
+  var by_button = copy game
+  by_button.select(id)
+  by_button.run(:put_back)
+
+  // It's dragged off the mat, and then from the tray back to the tray, and is turned on the way.
+  press_mat(edit game, pointer_at(piece.lattice().center(piece.cells()[0])))
+  for _ in 0..2 {
+    angle = rng.float() * tau
+    move(edit game, pointer_at(game.mat.spot_at(0.5 + 2.0 * angle.cos(), 0.5 + 2.0 * angle.sin())))
+    for _ in 0..rng.below(4) {
+      game.run(if rng.below(2) == 0 { :turn } else { :flip })
+    }
+
+    release(edit game, 1)
+    expect game.outcome == :put_back and merged_with(game, id) == merged_with(by_button, id)
+    press_pile(edit game, piece.kind, pointer_at(Spot { x: 500.0 }), 0.0)
   }
 }
 
