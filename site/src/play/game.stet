@@ -428,10 +428,11 @@ pub fn Game.lay(edit self, id: Int, piece: Piece) {
   @drop_stale_hint()
 }
 
+// The tile takes the piece's facing, but not the place where it was let go.
 fn Game.put_back(edit self, id: Int, piece: Piece) {
   proved require is_kind_of(@board, id, piece)
 
-  @arrange(id, Tile { piece }, :put_back)
+  @arrange(id, Tile { piece: piece.centered_on(@board.tile(id).piece.pivot()) }, :put_back)
 }
 
 fn Game.reface(edit self, id: Int, piece: Piece) {
@@ -444,6 +445,7 @@ fn Game.reface(edit self, id: Int, piece: Piece) {
 fn Game.arrange(edit self, id: Int, place: Tile, outcome: Outcome) {
   proved require is_kind_of(@board, id, place.piece)
   proved require not place.is_placed or @mat.holds(place.piece)
+  proved require place.is_placed or place.piece.pivot() == @board.tiles[id].piece.pivot()
   claim seen(@board.tiles.get(id)) == seen(place)
   claim moves_only(id, old @board, @board) and is_recorded(old self, self)
 
