@@ -30,6 +30,11 @@ test "there's nothing to start over from, once the pieces are back as they were 
   expect game.outcome == :refused(:nothing_to_do) and game.refusal(:redo) is none
 }
 
+test "nor once a chair has been flipped, and turned until it looks as it was dealt" {
+  game = play(:duck, [:select_next, :flip, :turn, :turn, :undo, :start_over])
+  expect game.outcome == :refused(:nothing_to_do) and game.refusal(:redo) is none
+}
+
 test "each command moves a placed piece its own way" {
   start = play(:castle, [:select_next, :place]).board.placed()[0]
   (command, expected) = each(

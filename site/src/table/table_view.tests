@@ -2,7 +2,7 @@ import test_tabs { BrowserTab, css, open_tab, role }
 import ../drawing/paths { area_of }
 import ../play/game { Command }
 import ./commands
-import ./helpers { coach, figures, piles, press_keys }
+import ./helpers { coach, figures, piles, press_keys, saved_pieces }
 
 with test_tabs
 
@@ -148,6 +148,30 @@ test "just the buttons that can't be used are dimmed, and starting over can be u
   expect figures(tab)[0] == "2" and tab.count(css(".placed")) == 7
   tab.click("Redo")
   expect figures(tab)[0] == "0" and tab.count(css(".placed")) == 0
+}
+
+test "a flip that leaves a boat as it was costs neither Undo nor Redo a step" {
+  tab = open_tab("/play/star")
+  press_keys(tab, "n p right")
+  moved = saved_pieces(tab, :star)
+  press_keys(tab, "ctrl+z f")
+  expect dimmed(tab) == "Merge"
+  tab.press("ctrl+shift+z")
+  expect saved_pieces(tab, :star) == moved
+  press_keys(tab, "ctrl+z ctrl+z")
+  expect tab.count(css(".placed")) == 0 and dimmed(tab).starts_with("Undo")
+}
+
+test "nor does one in the tray, but a flip that changes the boat's cells is a step" {
+  tab = open_tab("/play/star")
+  press_keys(tab, "n f")
+  expect dimmed(tab).starts_with("Undo")
+  press_keys(tab, "p r")
+  turned = saved_pieces(tab, :star)
+  tab.press("f")
+  expect Set.of(saved_pieces(tab, :star)[0].cells()) != Set.of(turned[0].cells())
+  tab.press("ctrl+z")
+  expect saved_pieces(tab, :star) == turned
 }
 
 test "a merge says whether it joined in place, or took pieces off the mat" {
