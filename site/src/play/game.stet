@@ -2,8 +2,8 @@
 import ../hints/hint { Hint }
 import ../hints/question { Question }
 import ../hints/supply { Supply }
-import ../rules/board { Board, Tile }
-import ../rules/lattice { Cell, Facing, Point }
+import ../rules/board { Board, Tile, is_alike }
+import ../rules/lattice { Cell, Point }
 import ../rules/mat { Mat }
 import ../rules/piece { Kind, Piece }
 import ../rules/puzzle { Puzzle }
@@ -211,7 +211,8 @@ pub fn Game.refusal(self, command: Command) -> Refusal? {
   claim if command == :redo { (result is none) == (@history.future.size > 0) }
   claim if command == :start_over {
     (result is none) == any _, tile in @board.tiles {
-      tile.is_placed or tile.piece.kind.scale != :large or tile.piece.facing != Facing {}
+      tile.piece.kind.scale != :large
+        or not is_alike(tile, Tile { piece: Piece { kind: tile.piece.kind } })
     }
   }
 
@@ -331,7 +332,7 @@ pub spec fn is_untouched(before: Game, after: Game) -> Bool {
 // that it can't cost them their Redo.
 pub spec fn is_recorded(before: Game, after: Game) -> Bool {
   if every id: Int {
-    seen(after.board.tiles.get(id)) == seen(before.board.tiles.get(id))
+    looks_the_same(before.board.tiles.get(id), after.board.tiles.get(id))
   } {
     is_untouched(before, after)
   } else {
@@ -339,10 +340,8 @@ pub spec fn is_recorded(before: Game, after: Game) -> Bool {
   }
 }
 
-// A tile in the tray shows its kind and its facing, but not its position.
-spec fn seen(found: Tile?) -> Tile? {
-  tile = try found
-  if tile.is_placed { tile } else { Tile { piece: Piece { ..tile.piece, at: Point {} } } }
+spec fn looks_the_same(before: Tile?, after: Tile?) -> Bool {
+  before == after or (before is some(was) and after is some(now) and is_alike(was, now))
 }
 
 // The board from before is the newest step, and the 999 before it are kept.
@@ -415,7 +414,7 @@ fn step_for(command: Command, piece: Piece) -> Point {
 // Puts a tile on the mat, or in the tray if that place is off the mat.
 pub fn Game.lay(edit self, id: Int, piece: Piece) {
   proved require is_kind_of(@board, id, piece)
-  claim seen(@board.tiles.get(id)) == seen(Tile { piece, is_placed: @mat.holds(piece) })
+  claim is_alike(@board.tiles[id], Tile { piece, is_placed: @mat.holds(piece) })
   claim moves_only(id, old @board, @board) and is_recorded(old self, self)
   claim has_no_stale_hint(self)
 
@@ -446,7 +445,7 @@ fn Game.arrange(edit self, id: Int, place: Tile, outcome: Outcome) {
   proved require is_kind_of(@board, id, place.piece)
   proved require not place.is_placed or @mat.holds(place.piece)
   proved require place.is_placed or place.piece.pivot() == @board.tiles[id].piece.pivot()
-  claim seen(@board.tiles.get(id)) == seen(place)
+  claim is_alike(@board.tiles[id], place)
   claim moves_only(id, old @board, @board) and is_recorded(old self, self)
 
   @outcome = outcome

@@ -1,4 +1,7 @@
+import ../drawing/pictures { frame }
+import ../rules/lattice { Spot }
 import ../rules/levels { Level }
+import ../rules/piece { Scale }
 import ./helpers { pieces }
 
 fn play(level: Level, commands: [Command]) -> Game {
@@ -33,6 +36,50 @@ test "there's nothing to start over from, once the pieces are back as they were 
 test "nor once a chair has been flipped, and turned until it looks as it was dealt" {
   game = play(:duck, [:select_next, :flip, :turn, :turn, :undo, :start_over])
   expect game.outcome == :refused(:nothing_to_do) and game.refusal(:redo) is none
+}
+
+// The corners of a tile's outline, and of each of its quarters, in hundredths of a cell. A pile
+// draws its piece in the middle.
+fn picture(tile: Tile) -> Set<List<(Int, Int)>> {
+  origin = if tile.is_placed { Spot {} } else { frame(tile.piece).center }
+  var parts: List<Piece> = [tile.piece]
+  if tile.piece.quarters() is some(quarters) { parts.extend(quarters) }
+  Set.of(parts.map(part => {
+    spots = part.outline().map(corner => part.lattice().spot(corner).minus(origin))
+    spots.map(spot => (hundredths(spot.x), hundredths(spot.y))).sorted()
+  }))
+}
+
+fn hundredths(length: F64) -> Int {
+  (100.0 * length).round().to_int() else panic("it's a number")
+}
+
+test "a move costs a step just when the piece is then drawn differently, on the mat or in the tray" {
+  level = each(Level.duck, :star, :door_key, :rabbit, :swan)
+  splits = List.filled(Int(each(Scale.all)), Command.split)
+  is_placed = each(true, false)
+  var start = play(level, [Command.select_next] + splits)
+  id = start.selected else panic("it was selected")
+  kind = start.board.tile(id).kind()
+  facings = kind.family.lattice.facings()
+  at = start.mat.lattice.point_near(start.mat.center)
+    .plus(Point { x: if is_placed { 0 } else { 99 } })
+  for first in facings {
+    start.lay(id, Piece { kind, facing: first }.centered_on(at))
+    for second in facings {
+      // A mirror image may have its pivot a step away.
+      for step in [Point {}] + facings[..facings.size / 2].map(
+        facing => start.mat.lattice.face(Point { x: 1 }, facing)
+      ) {
+        var game = Game { ..start, history: History() }
+        piece = Piece { kind, facing: second }.centered_on(at.plus(step))
+        game.lay(id, piece)
+        is_changed = picture(start.board.tile(id)) != picture(Tile { piece, is_placed })
+        expect game.history.can_undo() == is_changed
+        expect picture(game.board.tile(id)) == picture(Tile { piece, is_placed })
+      }
+    }
+  }
 }
 
 test "each command moves a placed piece its own way" {

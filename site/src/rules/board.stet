@@ -9,7 +9,25 @@ pub data Tile { piece: Piece, is_placed: Bool = false }
 
 pub fn Tile.kind(self) -> Kind { @piece.kind }
 
+// A player can't tell the two apart. On the mat they cover the same cells, and in the tray one
+// could be slid onto the other. They needn't have the same facing, since a chair or a boat is its
+// own mirror image.
+pub spec fn is_alike(one: Tile, other: Tile) -> Bool {
+  if one.piece.kind != other.piece.kind or one.is_placed != other.is_placed { return false }
+  if one.is_placed { return slides_onto(one.piece.cells(), other.piece.cells(), 0, 0) }
+  own = Piece { kind: one.piece.kind, facing: one.piece.facing }.cells()
+  others = Piece { kind: other.piece.kind, facing: other.piece.facing }.cells()
+  one.piece.facing == other.piece.facing or any x: Int { any y: Int { slides_onto(own, others, x, y) } }
+}
+
+spec fn slides_onto(own: [Cell], others: [Cell], x: Int, y: Int) -> Bool {
+  (every from in own { any to in others { to.x == from.x + x and to.y == from.y + y } })
+    and every to in others { any from in own { to.x == from.x + x and to.y == from.y + y } }
+}
+
 pub fn Tile.looks_like(self, other: Tile) -> Bool {
+  claim result == is_alike(self, other)
+
   if @is_placed or other.is_placed { return self == other }
   @kind() == other.kind() and @piece.facing == other.piece.facing
 }
