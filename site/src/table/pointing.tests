@@ -2,7 +2,6 @@ import test_tabs { BrowserTab, css, open_tab, wait }
 import ../hints/positions { game_with }
 import ../play/helpers as play { pieces }
 import ../rules/lattice { Point, Spot }
-import ../rules/levels { Level }
 import ../rules/solutions { par_solution }
 import ./helpers {
   carry, coach, figures, open_game, open_on_phone, piles, press_keys, saved_pieces, store_game,
