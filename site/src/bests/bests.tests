@@ -174,6 +174,29 @@ test "a saved board that isn't a win gives no best, and the first screen leaves 
   expect tab.stored_keys(:local) == ["board.duck"] and tab.stored(:local, "board.duck") == board
 }
 
+test "a saved best that no win has is ignored, and doesn't keep a real one out" {
+  tab = open_blank_tab()
+  for splits in [0, 2, 11] { tab.store(:local, "best.duck.{splits}", "") }
+  tab.visit("/")
+  expect standing(tab, :duck) == ["Par 3"] and totals(tab) == []
+  tab.click("Start with the duck")
+  win(tab, :duck)
+  expect win_card(tab) == ["Right on par", "It took 3 splits, and par is 3."]
+  tab.click("Start over")
+  tab.reload()
+  tab.click("Puzzles")
+  expect standing(tab, :duck) == ["Par 3 · Best 3", "on par"] and totals(tab) == ["1 of 16 filled"]
+}
+
+test "bests that were saved before any was checked still count, beside a false one" {
+  tab = open_blank_tab()
+  for key in ["best.heart.7", "best.duck.4", "best.heart.0"] { tab.store(:local, key, "") }
+  tab.visit("/")
+  expect standing(tab, :heart) == ["Par 9 · Best 7", "under par"]
+  expect standing(tab, :duck) == ["Par 3 · Best 4"]
+  expect totals(tab) == ["2 of 16 filled, 1 under par"]
+}
+
 test "sixteen boards that were left won all count" {
   set_time_limit(120s)
   tab = open_blank_tab()
