@@ -197,6 +197,36 @@ test "bests that were saved before any was checked still count, beside a false o
   expect totals(tab) == ["2 of 16 filled, 1 under par"]
 }
 
+// The scores of real wins: the best one that's known, as its pieces are split where they lie.
+fn winning_scores(level: Level) -> List<Int> {
+  var game = game_with(level, best_known(level)), scores = List<Int>()
+  loop {
+    scores.push(game.score() else panic("it's still won"))
+    game.select(game.layers()[0])
+    if game.refusal(:split) is not none { return scores }
+    game.run(:split)
+  }
+}
+
+test "on every level, a saved number shows just when a win is known to take that many splits" {
+  set_time_limit(240s)
+  real = Map.of(Level.all, level => (level, winning_scores(level)))
+  tab = open_tab("/")
+  for splits in 0..=36 {
+    // A board that's won in some other score, or on another level, vouches for nothing.
+    for level in Level.all {
+      text = ["", "nonsense", won_board(if splits % 2 == 0 { level } else { :duck })][splits % 3]
+      tab.store(:local, "best.{level.name}.{splits}", text, is_heard: false)
+      tab.store(:local, "best.{level.name}.{splits - 1}", none, is_heard: false)
+    }
+
+    tab.reload()
+    expect tab.texts(css(".level small")).map(line => line.cut_text(" · ").1 == "Best {splits}")
+      == Level.all.map(level => real[level].has(splits))
+    expect tab.count(css(".best")) == real.count((_, scores) => scores.has(splits))
+  }
+}
+
 test "sixteen boards that were left won all count" {
   set_time_limit(120s)
   tab = open_blank_tab()
