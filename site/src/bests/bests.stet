@@ -1,30 +1,33 @@
 // Each level's best score in this browser. A level goes by the name that its board is saved under.
 import storage
-import ./wins
+import ../play/snapshot { Snapshot }
+import ./wins { Course, Entry }
 
-var saved = Storage.keys(:local)
+var saved = wins.read_all()
 
 // Wins that the browser has refused to save. They still count in this tab.
-var unsaved = List<Text>()
+var unsaved = List<Entry>()
 
 live other_tabs = storage.watch(wins.prefix, on.outside_change: catch_up())
 
-pub fn of(name: Str) -> Int? { wins.best_in(@saved + @unsaved, name) }
+pub fn of(course: Course) -> Int? { course.best_in(@saved + @unsaved) }
 
-pub fn count_win(name: Str, splits: Size) {
+// Keeps a board's score, if it's won and that's a new best.
+pub fn count_win(course: Course, board: Snapshot) {
   claim never uses Storage except [catch_up]
 
+  entry = course.entry_for(board) else return
   catch_up()
-  if of(name) is some(best) and best <= splits { return }
-  @unsaved.push(wins.key_for(name, splits))
+  if course.best_in(@saved + @unsaved + [entry]) == of(course) { return }
+  @unsaved.push(entry)
   catch_up()
 }
 
 // Saves any win that hasn't been, if there's room, and reads those that a frozen tab has missed.
 pub fn catch_up() {
-  // It only ever adds a key, so it can't lose a best.
+  // It never removes a key, so it can't lose a best.
   claim before Storage.set(_, _, value) { value is not none }
 
-  @unsaved.retain(key => not Storage.set(:local, key, ""))
-  @saved = Storage.keys(:local)
+  @unsaved.retain(entry => not wins.save(entry))
+  @saved = wins.read_all()
 }

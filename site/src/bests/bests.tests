@@ -237,31 +237,32 @@ test "sixteen boards that were left won all count" {
 }
 
 test "keeping a best costs Undo and Redo no step" {
-  var game = game_with(:duck, best_known(:duck))
+  var game = game_with(:sailboat, pieces(par_solution(:sailboat)))
+  won = json.encode(Snapshot(game.board))
   game.select(game.layers()[0])
   game.run(:right)
-  tab = open_game(:duck, game)
+  tab = open_game(:sailboat, game)
   press_keys(tab, "n left")
-  expect win_card(tab)[0] == "Right on par" and tab.stored(:local, "board.duck") == won_board(:duck)
+  expect win_card(tab)[0] == "Right on par" and tab.stored(:local, "board.sailboat") == won
   tab.press("ctrl+z")
   expect tab.attribute("Undo", "aria-disabled") == "true" and win_card(tab) == []
 
   // Nor does another tab's best.
-  tab.store(:local, "best.duck.2", "")
+  tab.store(:local, "best.sailboat.3", "")
   tab.press("ctrl+shift+z")
-  expect figures(tab) == ["3", "3", "0"] and tab.attribute("Redo", "aria-disabled") == "true"
+  expect figures(tab) == ["4", "4", "0"] and tab.attribute("Redo", "aria-disabled") == "true"
 }
 
 test "a tab that missed another's best doesn't raise it, and shows it on its next screen" {
-  tab = open_tab("/play/duck")
-  tab.store(:local, "best.duck.2", "", is_heard: false)
-  win(tab, :duck)
-  expect win_card(tab).last() == "Your best is 2 splits."
+  tab = open_tab("/play/sailboat")
+  tab.store(:local, "best.sailboat.3", "", is_heard: false)
+  solve_by_keys(tab, :sailboat, par_solution(:sailboat))
+  expect win_card(tab).last() == "Your best is 3 splits."
   tab.store(:local, "best.fox.5", "", is_heard: false)
   tab.click("Start over")
   tab.store(:local, "best.heart.7", "", is_heard: false)
   tab.click("Puzzles")
-  expect standing(tab, :duck)[0] == "Par 3 · Best 2"
+  expect standing(tab, :sailboat)[0] == "Par 4 · Best 3"
   expect totals(tab) == ["3 of 16 filled, 2 under par"]
 }
 

@@ -36,6 +36,10 @@ pub fn Snapshot.resume(self, puzzle: Puzzle) -> Game? {
 
 // The splits that a saved board took, if it can be resumed and is won.
 pub fn Snapshot.score(self, puzzle: Puzzle) -> Int? {
+  claim if result is some(splits) {
+    puzzle.can_be_won_in(splits) and splits <= 5 * puzzle.solved.stock.size
+  }
+
   // A win uses every piece, so most boards needn't be made again.
   if @tiles.any(tile => not tile.is_placed) { return none }
   (try @resume(puzzle)).score()

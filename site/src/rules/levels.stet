@@ -4,25 +4,25 @@ import ./notation { read_pieces }
 import ./puzzle { Puzzle }
 import ./solutions { par_solution }
 
-// The last level mixes two families, so it has no `chapter`. `can_be_beaten` says that a solution
-// under par is known, and the tests play each one.
-pub table Level | title: Str      | chapter: Family? | can_be_beaten: Bool {
-  duck          | "Duck"          | :chair           | false
-  heart         | "Heart"         | :chair           | true
-  cat           | "Cat"           | :chair           | true
-  star          | "Star"          | :boat            | false
-  sailboat      | "Sailboat"      | :boat            | true
-  fox           | "Fox"           | :boat            | true
-  door_key      | "Key"           | :boot            | false
-  castle        | "Castle"        | :boot            | true
-  giraffe       | "Giraffe"       | :boot            | true
-  rabbit        | "Rabbit"        | :mitten          | true
-  hand          | "Hand"          | :mitten          | true
-  elephant      | "Elephant"      | :mitten          | true
-  whirlwind     | "Whirlwind"     | :sphinx          | true
-  swan          | "Swan"          | :sphinx          | true
-  pyramid       | "Pyramid"       | :sphinx          | true
-  hand_of_hands | "Hand of Hands" | none             | true
+// The last level mixes two families, so it has no `chapter`. `record` is the fewest splits of any
+// solution that's known, and the tests play each one.
+pub table Level | title: Str      | chapter: Family? | record: Size {
+  duck          | "Duck"          | :chair           | 3
+  heart         | "Heart"         | :chair           | 7
+  cat           | "Cat"           | :chair           | 7
+  star          | "Star"          | :boat            | 3
+  sailboat      | "Sailboat"      | :boat            | 3
+  fox           | "Fox"           | :boat            | 4
+  door_key      | "Key"           | :boot            | 3
+  castle        | "Castle"        | :boot            | 3
+  giraffe       | "Giraffe"       | :boot            | 9
+  rabbit        | "Rabbit"        | :mitten          | 6
+  hand          | "Hand"          | :mitten          | 9
+  elephant      | "Elephant"      | :mitten          | 8
+  whirlwind     | "Whirlwind"     | :sphinx          | 4
+  swan          | "Swan"          | :sphinx          | 5
+  pyramid       | "Pyramid"       | :sphinx          | 5
+  hand_of_hands | "Hand of Hands" | none             | 24
 }
 
 pub fn Level.puzzle(self) -> Puzzle {

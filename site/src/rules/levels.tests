@@ -9,14 +9,17 @@ test "each level has the area and the par that a separate solver found for it" {
   expect puzzles.map(puzzle => puzzle.par()) == [3, 9, 8, 3, 4, 5, 3, 4, 10, 7, 10, 9, 5, 7, 6, 25]
 }
 
-test "each level that says it can be beaten can be, from the same starting pieces" {
+fn can_be_beaten(level: Level) -> Bool { level.record < level.puzzle().par() }
+
+test "each level's record is par, or else a better solution's from the same starting pieces" {
   for level in Level.all {
-    expect level.can_be_beaten == (better_solution(level) is not none)
+    expect (level.record == level.puzzle().par()) == (better_solution(level) is none)
     pieces = read_pieces(better_solution(level) else continue) else panic("it can't be read")
     better = Puzzle.solved_by(pieces) else panic("it can't be played")
     puzzle = level.puzzle()
     expect better.solved.stock == puzzle.solved.stock
     expect puzzle.score(better.solved).map(splits => puzzle.rate(splits)) == :under_par
+    expect puzzle.score(better.solved) == level.record
   }
 }
 
@@ -57,7 +60,7 @@ fn can_fill(bare: [Cell], places: Map<Cell, Set<(Scale, List<Cell>)>>, left: [In
 }
 
 test "a search of every way finds none under par, just where the page doesn't promise one" {
-  level = each(Level.all.filter(level => not level.can_be_beaten) + [Level.sailboat])
+  level = each(Level.all.filter(level => not can_be_beaten(level)) + [Level.sailboat])
   puzzle = level.puzzle()
   stock = puzzle.solved.stock
   places = places_in(puzzle.target, stock[0])
@@ -69,7 +72,7 @@ test "a search of every way finds none under par, just where the page doesn't pr
     }
   }
 
-  expect is_found == level.can_be_beaten
+  expect is_found == can_be_beaten(level)
 }
 
 test "a level is dealt its chapter's family, and its solution leaves nothing in the tray" {

@@ -102,6 +102,11 @@ pub fn Puzzle.score(self, board: Board) -> Int? {
   if @coverage(board).is_win() { board.splits } else { none }
 }
 
+// Some board that's made from the starting pieces wins in just this many splits.
+pub spec fn Puzzle.can_be_won_in(self, splits: Int) -> Bool {
+  any board: Board { board.stock == @solved.stock and @score(board) == splits }
+}
+
 pub type Rating = over_par | par | under_par
 
 pub fn Puzzle.rate(self, splits: Int) -> Rating {

@@ -2,6 +2,7 @@
 import icons { Icon }
 import storage
 import ../bests/bests
+import ../bests/wins { Course }
 import ../drawing/pictures { Dissection, Thumbnail }
 import ../play/snapshot { Snapshot }
 import ../rules/family { Family }
@@ -15,7 +16,8 @@ pub view Gallery() at "/" {
   // A puzzle is made by playing its solution, so the cards and the totals share these.
   live puzzles = Map.of(Level.all, level => (level, level.puzzle()))
   live cover = @puzzles[:hand_of_hands]
-  live ratings = @puzzles.filter_map((level, puzzle) => puzzle.rate(try bests.of(level.name)))
+  live ratings =
+    @puzzles.filter_map((level, puzzle) => { puzzle.rate(try bests.of(Course(level, puzzle))) })
 
   task catch_up { bests.catch_up() }
 
@@ -64,12 +66,13 @@ view Chapter(family: Family, puzzles: Map<Level, Puzzle>) {
 
 view LevelCard(level: Level, puzzle: Puzzle) {
   live saved = storage.slot(snapshot.key_for(level.name), Snapshot { tiles: [] })
+  live course = Course(level, puzzle)
 
   // A version of the page that kept no bests may have left this board won.
   task count_saved_win {
     restart on @saved.value
 
-    if @saved.value.score(puzzle) is some(splits) { bests.count_win(level.name, splits) }
+    bests.count_win(@course, @saved.value)
   }
 
   <a class="level" href="/play/{level.name}">
@@ -77,7 +80,7 @@ view LevelCard(level: Level, puzzle: Puzzle) {
     <strong>{level.title}</strong>
     <small>
       "Par {puzzle.par()}"
-      if bests.of(level.name) is some(best) { " · " <Best puzzle={puzzle} splits={best}/> }
+      if bests.of(@course) is some(best) { " · " <Best puzzle={puzzle} splits={best}/> }
     </small>
   </a>
 }

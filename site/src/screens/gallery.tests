@@ -84,17 +84,15 @@ test "a best under par has the trophy, one on par a tick, and one over par no ma
 test "with every level won, each best stays in its card, and the totals are above them all" {
   set_time_limit(120s)
   tab = open_tab("/")
-  for level in Level.all {
-    tab.store(:local, "best.{level.name}.{level.puzzle().par() - 1}", "")
-  }
+  for level in Level.all { tab.store(:local, "best.{level.name}.{level.record}", "") }
 
-  expect tab.texts(css(".totals")) == ["16 of 16 filled, 16 under par"]
+  expect tab.texts(css(".totals")) == ["16 of 16 filled, 13 under par"]
   for width in [320, 390, 740, 768, 1280] {
     tab.resize(width, 800)
     expect not tab.overflows_horizontally(css("html"))
     (totals, cards) = (tab.bounding_box(css(".totals")), tab.bounding_boxes(css(".level")))
     expect totals.height < 40.0 and totals.y + totals.height <= cards[0].y
-    marks = tab.bounding_boxes(css(".trophy svg"))
+    marks = tab.bounding_boxes(css(".best svg"))
     for i, best in tab.bounding_boxes(css(".best")) {
       expect cards[i].x <= best.x and best.x + best.width <= cards[i].x + cards[i].width + 0.5
       expect best.height < 20.0 and best.overlaps(marks[i]) and marks[i].width >= 15.0

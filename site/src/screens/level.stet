@@ -4,12 +4,7 @@ import ../table/table_view { TableView }
 pub view LevelScreen(level: Level) at "/play/{level}" {
   live puzzle = level.puzzle()
 
-  <TableView
-    name={level.name}
-    title={level.title}
-    puzzle={@puzzle}
-    can_be_beaten={level.can_be_beaten}
-  >
+  <TableView level={level} puzzle={@puzzle}>
     if level.next() is some(next) {
       <a class="button primary" href="/play/{next.name}">"Next: {next.title}"</a>
     } else {

@@ -86,15 +86,16 @@ test "nor is the tallest win card" {
 test "a card that names the best fits wherever it would without" {
   set_time_limit(120s)
   (level, best, heading) = each(
-    (Level.pyramid, 1, "Right on par"),
-    (Level.hand_of_hands, 23, "You beat par!"),
+    (Level.pyramid, 5, "Right on par"),
+    (Level.hand_of_hands, 24, "Right on par"),
+    (Level.heart, 7, "You beat par!"),
     (Level.duck, 3, "Filled, 1 over par"),
   )
   var game = game_with(
     level,
     if level == :pyramid { pieces(par_solution(level)) } else { best_known(level) },
   )
-  if level == :duck {
+  if level != :pyramid {
     game.select(game.layers()[0])
     game.run(:split)
   }

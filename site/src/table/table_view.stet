@@ -5,9 +5,11 @@ import worker
 import widgets/shortcuts
 import widgets/tooltips
 import ../bests/bests
+import ../bests/wins { Course }
 import ../hints/hint { hint_for }
 import ../play/game { Game }
 import ../play/snapshot { Snapshot }
+import ../rules/levels { Level }
 import ../rules/puzzle { Puzzle }
 import ../words
 import ./commands { CommandButton, KeysButton, PieceTools }
@@ -16,12 +18,11 @@ import ./score { AreaBar, Score }
 import ./tray { Tray }
 import ./win_card { WinCard }
 
-// The board and the best score are saved under `name`. `children` is what the player is offered
-// after a win.
-pub view TableView(name: Str, title: Str, puzzle: Puzzle, can_be_beaten: Bool, children: view()) {
+// `children` is what the player is offered after a win.
+pub view TableView(level: Level, puzzle: Puzzle, children: view()) {
   // Another tab's move replaces the game, so that Undo here can't erase it.
   live saved = storage.slot(
-    snapshot.key_for(name),
+    snapshot.key_for(level.name),
     Snapshot(puzzle.start()),
     from_text: text => snapshot.read(text, puzzle),
     on.outside_change: @game = saved_game(),
@@ -29,6 +30,7 @@ pub view TableView(name: Str, title: Str, puzzle: Puzzle, can_be_beaten: Bool, c
 
   var game = saved_game()
   var listener = shortcuts.Listener()
+  live course = Course(level, puzzle)
   live board = @game.board
   live score = @game.score()
   live unanswered = @game.unanswered()
@@ -40,11 +42,11 @@ pub view TableView(name: Str, title: Str, puzzle: Puzzle, can_be_beaten: Bool, c
   task save {
     restart on @board
 
-    if @score is some(splits) { bests.count_win(name, splits) }
+    latest = Snapshot(@board)
+    if @score is not none { bests.count_win(@course, latest) }
 
     // A tab that was frozen may have missed a whole game, which its next move mustn't replace.
     @saved.read_again()
-    latest = Snapshot(@board)
     if latest != @saved.value { @saved.set(latest) }
 
     // A smaller board may have made room for a win that was refused.
@@ -66,10 +68,10 @@ pub view TableView(name: Str, title: Str, puzzle: Puzzle, can_be_beaten: Bool, c
     class="table"
     on.keydown={if @listener.press(event, commands.keys) is some(command) { @game.run(command) }}
   >
-    <title>"{title} · Pieces Made of Themselves"</title>
+    <title>"{level.title} · Pieces Made of Themselves"</title>
     <header>
       <a class="button ghost" href="/"><Icon name={icons.arrow_left}/><span>"Puzzles"</span></a>
-      <h1>{title}</h1>
+      <h1>{level.title}</h1>
       <KeysButton/>
       <CommandButton class="ghost" game={edit @game} command={:hint} icon={icons.lightbulb}/>
       <CommandButton class="ghost" game={edit @game} command={:undo} icon={icons.undo_2}/>
@@ -84,8 +86,8 @@ pub view TableView(name: Str, title: Str, puzzle: Puzzle, can_be_beaten: Bool, c
         <WinCard
           puzzle={puzzle}
           splits={splits}
-          best={bests.of(name)}
-          can_be_beaten={can_be_beaten}
+          best={bests.of(@course)}
+          can_be_beaten={level.record < puzzle.par()}
         >
           children()
         </WinCard>

@@ -56,7 +56,8 @@ test "the last level is won by the keyboard alone, with both its families, and l
 
 test "a card names the best just when it's lower, in place of the way with fewer" {
   (best, last_line) = each(
-    (1, "Your best is 1 split."),
+    (1, "There's a way with fewer."),
+    (7, "Your best is 7 splits."),
     (8, "Your best is 8 splits."),
     (9, "There's a way with fewer."),
     (10, "There's a way with fewer."),
