@@ -17,7 +17,7 @@ pub view Gallery() at "/" {
   live puzzles = Map.of(Level.all, level => (level, level.puzzle()))
   live cover = @puzzles[:hand_of_hands]
   live ratings =
-    @puzzles.filter_map((level, puzzle) => { puzzle.rate(try bests.of(Course(level, puzzle))) })
+    @puzzles.filter_map((level, puzzle) => puzzle.rate(try bests.of(Course(level, puzzle))))
 
   task catch_up { bests.catch_up() }
 

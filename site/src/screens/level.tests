@@ -7,7 +7,7 @@ import ../rules/records { better_solution }
 import ../rules/solutions { par_solution }
 import ../table/helpers {
   ask_for_hint, coach, figures, open_game, open_on_phone, piles, press_keys, saved_pieces,
-  solve_by_finger, solve_by_keys, win_card,
+  solve_by_finger, solve_by_keys, store_game, win_card,
 }
 
 with test_tabs
@@ -152,6 +152,22 @@ test "in the roomier of the small windows, nothing has to be scrolled to" {
     tab.resize(width, height)
     expect_laid_out(tab, "h1, a, button, #mat, .score, .coach", width, height)
   }
+}
+
+test "nor does the tallest win card, in those windows" {
+  tab = open_on_phone("/play/pyramid", 390, 800)
+  store_game(tab, :pyramid, game_with(:pyramid, pieces(par_solution(:pyramid))))
+  for (width, height) in [(400, 340), (412, 400), (479, 470), (480, 320), (500, 480), (640, 300)] {
+    tab.resize(width, height)
+    expect_laid_out(tab, "h1, #mat, .score, .win", width, height)
+    expect not tab.overflows_horizontally(css(".win, .win a"))
+  }
+}
+
+test "the longest word of a title leaves every button in reach, beside a scroll bar" {
+  tab = open_game(:whirlwind, game_with(:whirlwind, []))
+  tab.resize(320 - 15, each(256, 400))
+  expect_in_reach(tab, 320 - 15)
 }
 
 test "in the smallest window, Duck can be won by finger, and its card scrolled to" {

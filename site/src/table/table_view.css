@@ -43,6 +43,11 @@ aside > :global(.score) { z-index: 3; pointer-events: none }
   .table > :global(.mat) { width: min(100%, var(--mat-side)); margin-inline: auto }
 }
 
+/* With a mouse, the header also has to make room for Keys and for a scroll bar. */
+@media (width < 340px) and (hover: hover) {
+  header :global(:is(a, button)) { padding-inline: 0.35rem }
+}
+
 /* In a small, wide window only the tray stays beside the mat, so that a drag needs no scrolling. */
 @media (width < 480px) and (orientation: landscape) {
   .table {
@@ -52,6 +57,6 @@ aside > :global(.score) { z-index: 3; pointer-events: none }
     align-content: start;
   }
   aside { display: contents }
-  aside > :global(*) { grid-column: 1 / -1 }
+  :where(aside) > :global(*) { grid-column: 1 / -1 }
   aside > :global(.tray) { grid-area: 2 / 2; align-self: stretch }
 }

@@ -12,3 +12,9 @@
   .win:has(.best) h2 { margin: 0 }
   .win .best { margin-bottom: 0.3rem }
 }
+
+/* Here the tray was beside the mat, and its place is wide enough for the card. */
+@media (400px <= width < 480px) and (orientation: landscape) {
+  .win { grid-area: 2 / 2; grid-template-columns: minmax(0, 1fr) }
+  .win :global(.button) { padding-inline: 0.3rem; font-size: 0.85rem }
+}
