@@ -170,6 +170,32 @@ test "the longest word of a title leaves every button in reach, beside a scroll 
   expect_in_reach(tab, 320 - 15)
 }
 
+test "in the smallest window, each family's piles make a column beside the mat, largest on top" {
+  tab = open_on_phone("/play/hand_of_hands", 320, 256)
+  expect_laid_out(tab, ".pile", 320, 256)
+  [boots, mittens] = ["boot", "mitten"].map(family => {
+    ["large", "medium", "small"].map(
+      scale => tab.bounding_box(css(".pile[aria-label*='{scale} {family}']"))
+    )
+  }) else panic("there are two")
+
+  mat = tab.bounding_box(css("#mat"))
+  expect mat.x + mat.width <= boots[0].x and boots[0].x + boots[0].width <= mittens[0].x
+  for column in [boots, mittens] {
+    expect column.all(pile => pile.x == column[0].x) and column[0].y < column[1].y < column[2].y
+  }
+}
+
+test "the Keys button is hidden on a phone, but not on a tablet or where there's a mouse" {
+  (width, height, is_touch, is_shown) =
+    each((375, 667, true, false), (768, 1024, true, true), (375, 667, false, true))
+  tab = open_blank_tab()
+  if is_touch { tab.add_touch_screen() }
+  tab.resize(width, height)
+  tab.visit("/play/duck")
+  expect tab.is_visible("Keys") == is_shown
+}
+
 test "in the smallest window, Duck can be won by finger, and its card scrolled to" {
   set_time_limit(120s)
   tab = open_on_phone("/play/duck", 320, 256)

@@ -48,6 +48,16 @@ test "the button asks too, and Redo outlasts it" {
   expect piles(tab) == "×1 ×4 ×0"
 }
 
+test "a refusal takes the place of a hint's words until the next command, and its outline stays" {
+  tab = open_tab("/play/duck")
+  ask_for_hint(tab)
+  tab.press("s")
+  expect coach(tab) == "Choose a piece first."
+  expect drawn(tab, "outlined") == outlines("chair L0@2,4")
+  tab.press("n")
+  expect coach(tab) == lay_large_chair
+}
+
 test "an outline stays through a drag, in which Hint does nothing" {
   tab = open_tab("/play/duck")
   carry(tab, "2 large chairs", 17.0, 5.0)

@@ -147,6 +147,9 @@ test "on a small phone, a drag of one cell moves a piece, and a wobble of 3 pixe
   expect saved_pieces(tab, :hand_of_hands) == [moved.turned(1)]
 }
 
+// Par's solution without the beak, the small chair on the head and the two leftmost on the back.
+const far_from_beak = "chair L0@2,4 M0@2,0 M3@10,10 S3@12,6 S0@9,6 S2@12,8 S1@12,10"
+
 test "however the beak is put back, Merge lifts the three small chairs nearest to where it lay" {
   tab = open_game(:duck, game_with(:duck, pieces(par_solution(:duck))))
   tab.point_at(mat, 1.5, 2.5)
@@ -161,8 +164,20 @@ test "however the beak is put back, Merge lifts the three small chairs nearest t
 
   tab.click("Merge")
   expect piles(tab) == "×0 ×1 ×0"
-  expect Set.of(saved_pieces(tab, :duck))
-    == Set.of(pieces("chair L0@2,4 M0@2,0 M3@10,10 S3@12,6 S0@9,6 S2@12,8 S1@12,10"))
+  expect Set.of(saved_pieces(tab, :duck)) == Set.of(pieces(far_from_beak))
+}
+
+test "after a reload, Merge still lifts the chairs nearest to where the beak lay" {
+  tab = open_game(:duck, game_with(:duck, pieces(par_solution(:duck))))
+  tab.point_at(mat, 1.5, 2.5)
+  tab.pointer_down()
+  tab.point_at(mat, 18.0, 5.0)
+  tab.pointer_up()
+  tab.reload()
+  tab.click("1 small chair")
+  tab.click("Merge")
+  expect Set.of(saved_pieces(tab, :duck)) == Set.of(pieces(far_from_beak))
+  expect coach(tab) == "Merged into 1 medium chair in the tray, using 3 from the mat."
 }
 
 test "the right button doesn't turn a piece, on the mat or in the tray" {

@@ -1,8 +1,10 @@
 import test_tabs { BrowserTab, css, open_tab, role }
 import ../drawing/paths { area_of }
+import ../hints/positions { game_with }
 import ../play/game { Command }
+import ../play/helpers as play { pieces }
 import ./commands
-import ./helpers { coach, figures, piles, press_keys, saved_pieces }
+import ./helpers { coach, figures, open_game, piles, press_keys, saved_pieces }
 
 with test_tabs
 
@@ -47,6 +49,29 @@ test "the keys place a piece, and the cells that stick out are striped" {
   expect figures(tab) == ["0", "3", "48"]
   tab.click("Put back")
   expect figures(tab) == ["0", "3", "96"] and tab.count(css(".placed")) == 0
+}
+
+test "an arrow brings a piece from the tray to where Place would lay it, and no further" {
+  (tab, other) = (open_tab("/play/duck"), open_tab("/play/duck", browser: "for comparing"))
+  press_keys(tab, "n {each("left", "down")}")
+  press_keys(other, "n p")
+  expect saved_pieces(tab, :duck) == saved_pieces(other, :duck) and figures(tab)[2] == "52"
+  expect coach(tab) == "4 striped cells are covered twice, or outside the silhouette."
+}
+
+test "one striped cell is spoken of in the singular" {
+  tab = open_game(:duck, game_with(:duck, pieces("chair S0@1,3")))
+  expect coach(tab) == "1 striped cell is covered twice, or outside the silhouette."
+}
+
+test "N selects each piece in turn, oldest first, and then starts again" {
+  tab = open_tab("/play/duck")
+  press_keys(tab, "n s escape")
+  (large, medium) = ("1 large chair", "4 medium chairs")
+  for pile in [large, medium, medium, medium, medium, large] {
+    tab.press("n")
+    expect tab.name_of(css(".pile[aria-pressed='true']")) == pile
+  }
 }
 
 test "the advice and the outline follow what's selected" {
@@ -212,4 +237,13 @@ test "the count of splits is marked once it's over par" {
 
 test "an address that's no level says so" {
   expect open_tab("/play/unicorn").is_visible("There's no puzzle here")
+}
+
+test "each screen gives the tab its own title" {
+  (address, title) = each(
+    ("/", "Pieces Made of Themselves"),
+    ("/play/door_key", "Key · Pieces Made of Themselves"),
+    ("/play/unicorn", "No such puzzle"),
+  )
+  expect open_tab(address).title() == title
 }
