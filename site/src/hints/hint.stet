@@ -1,5 +1,4 @@
 // The one step that a stuck player should take next. It depends only on what's on the mat.
-import ../play/game { lifted }
 import ../play/merging { plan_merge }
 import ../rules/board { Board, can_merge }
 import ../rules/coverage { Coverage, cells_under }
@@ -126,7 +125,7 @@ fn strays(puzzle: Puzzle, board: Board) -> List<Int> {
   })
 }
 
-fn without(board: Board, id: Int) -> List<Piece> { lifted(board, id).placed() }
+fn without(board: Board, id: Int) -> List<Piece> { board.lifted(id).placed() }
 
 // One whose removal clears every stripe, or else the one that has the most.
 fn striped_piece(puzzle: Puzzle, board: Board, ids: [Int], faults: [Cell]) -> Int {

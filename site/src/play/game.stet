@@ -174,12 +174,7 @@ pub fn Game.top_of(self, kind: Kind) -> Int? {
 
 // The target's cells that would be bare if this tile were lifted.
 pub fn Game.room_for(self, id: Int) -> Set<Cell> {
-  Set.of(@puzzle.coverage(lifted(@board, id)).bare)
-}
-
-pub fn lifted(take board: Board, id: Int) -> Board {
-  board.arrange(id, Tile { piece: board.tile(id).piece })
-  board
+  Set.of(@puzzle.coverage(@board.lifted(id)).bare)
 }
 
 pub fn Game.select(edit self, id: Int?) {

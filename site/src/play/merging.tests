@@ -2,7 +2,6 @@ import ../rules/coverage { Coverage }
 import ../rules/family { Family }
 import ../rules/lattice { Point }
 import ../rules/piece { Scale }
-import ./game { lifted }
 import ./helpers { pieces }
 
 // Eight medium pieces, with ids 2 to 9, of which the first few are placed.
@@ -158,7 +157,7 @@ test "four that overlap, leave a gap or have one in the tray don't join in place
 
   (board, ids) = laid_out([a, b, c, d])
   for id in ids {
-    expect plan_merge(lifted(board, ids[3]), id)?.result.is_placed == false
+    expect plan_merge(board.lifted(ids[3]), id)?.result.is_placed == false
   }
 }
 

@@ -151,6 +151,12 @@ pub spec fn lies_as(tile: Tile, kind: Kind, place: Tile) -> Bool {
     and tile.is_placed == place.is_placed
 }
 
+// The board as it would be with this tile in the tray.
+pub fn Board.lifted(take self, id: Int) -> Board {
+  @arrange(id, Tile { piece: @tile(id).piece })
+  self
+}
+
 // Cuts a tile into four where it lies, and returns their ids.
 pub fn Board.split(edit self, id: Int) -> [Int; 4]? {
   claim @area() == old @area() and @stock == old @stock

@@ -2,7 +2,7 @@
 import ../drawing/moving { MovingPiece }
 import ../drawing/paths
 import ../drawing/pictures { Silhouette }
-import ../play/game { Game, lifted }
+import ../play/game { Game }
 import ../play/grip { Grip }
 import ../play/landing { fits, landing }
 import ../rules/lattice { Cell, Spot }
@@ -14,7 +14,7 @@ pub view MatView(edit game: Game) {
   live mat = @game.mat
   live puzzle = @game.puzzle
   live whole_board = @game.board
-  live board = if @dragged is some(id) { lifted(@whole_board, id) } else { @whole_board }
+  live board = if @dragged is some(id) { @whole_board.lifted(id) } else { @whole_board }
   live coverage = @puzzle.coverage(@board)
   live dragged = if @game.grip is some(held) and held.is_dragging { some(held.tile) } else { none }
 
