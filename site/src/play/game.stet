@@ -30,15 +30,8 @@ pub type Command =
   | start_over
   | hint
 
-// The latest thing that happened, for the page to describe.
-pub type Outcome =
-  | quiet
-  | turned
-  | placed
-  | put_back
-  | split(into: Kind)
-  | merged(into: Kind, lifted: Int)
-  | refused(Refusal)
+// What the latest command did, if the page has anything to say about it.
+pub type Outcome = quiet | split(into: Kind) | merged(into: Kind, lifted: Int) | refused(Refusal)
 
 pub type Refusal =
   | nothing_selected
@@ -414,7 +407,7 @@ pub fn Game.lay(edit self, id: Int, piece: Piece) {
   claim has_no_stale_hint(self)
 
   if @mat.holds(piece) {
-    @arrange(id, Tile { piece, is_placed: true }, :placed)
+    @arrange(id, Tile { piece, is_placed: true })
   } else {
     @put_back(id, piece)
   }
@@ -426,24 +419,24 @@ pub fn Game.lay(edit self, id: Int, piece: Piece) {
 fn Game.put_back(edit self, id: Int, piece: Piece) {
   proved require is_kind_of(@board, id, piece)
 
-  @arrange(id, Tile { piece: piece.centered_on(@board.tile(id).piece.pivot()) }, :put_back)
+  @arrange(id, Tile { piece: piece.centered_on(@board.tile(id).piece.pivot()) })
 }
 
 fn Game.reface(edit self, id: Int, piece: Piece) {
   proved require is_kind_of(@board, id, piece) and piece.pivot() == @board.tiles[id].piece.pivot()
   claim moves_only(id, old @board, @board) and is_recorded(old self, self)
 
-  @arrange(id, Tile { ..@board.tile(id), piece }, :turned)
+  @arrange(id, Tile { ..@board.tile(id), piece })
 }
 
-fn Game.arrange(edit self, id: Int, place: Tile, outcome: Outcome) {
+fn Game.arrange(edit self, id: Int, place: Tile) {
   proved require is_kind_of(@board, id, place.piece)
   proved require not place.is_placed or @mat.holds(place.piece)
   proved require place.is_placed or place.piece.pivot() == @board.tiles[id].piece.pivot()
   claim is_alike(@board.tiles[id], place)
   claim moves_only(id, old @board, @board) and is_recorded(old self, self)
 
-  @outcome = outcome
+  @outcome = :quiet
   if @board.tile(id).looks_like(place) { return }
   @history.record(@board)
   @board.arrange(id, place)

@@ -226,8 +226,10 @@ test "a merge takes the same partners, wherever off the mat its piece was let go
       game.run(if rng.below(2) == 0 { :turn } else { :flip })
     }
 
+    expect game.grip is some(held) and held.tile == id and held.is_dragging
     release(edit game, 1)
-    expect game.outcome == :put_back and merged_with(game, id) == merged_with(by_button, id)
+    expect game.grip is none and not game.board.tile(id).is_placed and game.outcome == :quiet
+    expect merged_with(game, id) == merged_with(by_button, id)
     press_pile(edit game, piece.kind, pointer_at(Spot { x: 500.0 }), 0.0)
   }
 }
