@@ -1,6 +1,7 @@
 // What the page says about the game.
 import ./hints/hint { Hint }
-import ./play/game { Game, Refusal }
+import ./play/game { Game }
+import ./play/refusal { Refusal }
 import ./rules/family { Family }
 import ./rules/levels { Level }
 import ./rules/piece { Kind }
@@ -32,7 +33,7 @@ pub fn totals(ratings: [Rating]) -> Text {
 // A sentence about what has just happened, or else about what to do next.
 pub fn coach(game: Game) -> Text {
   match game.outcome {
-    :refused(why) => refusal(why)
+    :refused(why) => reason(why)
     :merged(kind, lifted) if lifted > 0 =>
       "Merged into {counted(1, kind)} in the tray, using {lifted} from the mat."
     _ if game.question is not none =>
@@ -77,7 +78,7 @@ fn against_par(game: Game, splits: Int) -> Text {
   }
 }
 
-fn refusal(why: Refusal) -> Text {
+fn reason(why: Refusal) -> Text {
   match why {
     :nothing_selected => "Choose a piece first."
     :too_small => "A small piece is as small as they get."

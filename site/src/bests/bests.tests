@@ -5,6 +5,8 @@ import ../drawing/paths
 import ../hints/positions { best_known, game_with }
 import ../play/game { Game }
 import ../play/helpers { pieces }
+import ../play/layers { layers }
+import ../play/refusal { refusal }
 import ../play/snapshot { Snapshot }
 import ../rules/levels { Level }
 import ../rules/records { better_solution }
@@ -202,8 +204,8 @@ fn winning_scores(level: Level) -> List<Int> {
   var game = game_with(level, best_known(level)), scores = List<Int>()
   loop {
     scores.push(game.score() else panic("it's still won"))
-    game.select(game.layers()[0])
-    if game.refusal(:split) is not none { return scores }
+    game.select(layers(game)[0])
+    if refusal(game, :split) is not none { return scores }
     game.run(:split)
   }
 }
@@ -239,7 +241,7 @@ test "sixteen boards that were left won all count" {
 test "keeping a best costs Undo and Redo no step" {
   var game = game_with(:sailboat, pieces(par_solution(:sailboat)))
   won = json.encode(Snapshot(game.board))
-  game.select(game.layers()[0])
+  game.select(layers(game)[0])
   game.run(:right)
   tab = open_game(:sailboat, game)
   press_keys(tab, "n left")
@@ -286,7 +288,7 @@ test "however two tabs play one level, a third shows the fewest splits of any ca
   set_time_limit(120s)
   var rng = random.new(u32(each(0..4))), game = game_with(:duck, best_known(:duck))
   for _ in 0..3 {
-    game.select(game.layers()[0])
+    game.select(layers(game)[0])
     game.run(:split)
   }
 

@@ -1,6 +1,8 @@
 import random
-import ../play/game { Command, Game }
+import ../play/command { Command }
+import ../play/game { Game }
 import ../play/helpers { pieces }
+import ../play/layers { layers }
 import ../play/snapshot { Snapshot }
 import ../rules/levels { Level }
 import ../rules/piece { Kind }
@@ -99,9 +101,9 @@ test "with only small pieces in the tray, they're merged for a large one" {
 
 test "four that make a bigger shape are merged first" {
   var game = game_with(:duck, pieces("chair L0@2,4"))
-  game.select(game.layers()[0])
+  game.select(layers(game)[0])
   game.run(:split)
-  expect ask(game) is :merge(ids) and Set.of(ids) == Set.of(game.layers())
+  expect ask(game) is :merge(ids) and Set.of(ids) == Set.of(layers(game))
   game.run(:merge)
   expect ask(game) is :lay(_, 3)
 }
@@ -164,7 +166,7 @@ test "beside any half of par's solution, only a piece that sticks out is put bac
 
 test "of two pieces that lie exactly alike, the top one goes back, even if it's par's" {
   game = game_with(:duck, pieces("chair L0@2,4 L0@2,4"))
-  expect ask(game) == :put_back(game.layers()[1], :striped)
+  expect ask(game) == :put_back(layers(game)[1], :striped)
 }
 
 test "of two that overlap, the one that goes back is the one that can't be kept" {

@@ -1,6 +1,8 @@
-import ../play/game { Command, Game }
+import ../play/command { Command }
+import ../play/game { Game }
 import ../play/grip { Pointer }
 import ../play/helpers { pieces }
+import ../play/layers { layers }
 import ../rules/lattice { Spot }
 import ../rules/levels { Level }
 import ../rules/piece { Kind, Scale }
@@ -52,7 +54,7 @@ test "an outline goes when a second piece is laid, or one that was on the mat ch
   if each(true, false) {
     lay_from_tray(edit game, pieces("chair M0@10,4")[0])
   } else {
-    game.select(game.layers()[0])
+    game.select(layers(game)[0])
     expect has_outline(game)
     game.run(each(Command.left, :turn, :split, :put_back))
   }

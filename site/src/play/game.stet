@@ -7,39 +7,14 @@ import ../rules/lattice { Cell, Point }
 import ../rules/mat { Mat }
 import ../rules/piece { Kind, Piece }
 import ../rules/puzzle { Puzzle }
+import ./command { Command }
 import ./grip { Grip }
 import ./history { History }
 import ./merging { has_partners, plan_merge }
-
-pub type Command =
-  | turn
-  | turn_back
-  | flip
-  | split
-  | merge
-  | place
-  | put_back
-  | left
-  | right
-  | up
-  | down
-  | select_next
-  | deselect
-  | undo
-  | redo
-  | start_over
-  | hint
+import ./refusal { Refusal, can_split, refusal }
 
 // What the latest command did, if the page has anything to say about it.
 pub type Outcome = quiet | split(into: Kind) | merged(into: Kind, lifted: Int) | refused(Refusal)
-
-pub type Refusal =
-  | nothing_selected
-  | too_small
-  | too_large
-  | too_few(count: Int)
-  | nothing_to_do
-  | already_won
 
 pub type Game {
   pub readonly puzzle: Puzzle,
@@ -49,7 +24,7 @@ pub type Game {
   pub readonly outcome: Outcome = :quiet,
   pub readonly grip: Grip? = none,
   pub readonly question: Question? = none,
-  history: History = History(),
+  pub readonly history: History = History(),
 }
   // The board is made from the puzzle's own starting pieces, and so is each that can be brought
   // back. None of them has a piece whose middle is off the mat, where it could be out of reach.
@@ -137,22 +112,6 @@ fn Game.drop_stale_hint(edit self) {
   if @question?.stands_on(@board) == false { @question = none }
 }
 
-// The placed tiles from the bottom up. Small ones lie on top, so that none can be buried, and so
-// does one that a hint says to put back, if it couldn't be tapped otherwise.
-pub fn Game.layers(self) -> List<Int> {
-  claim every id: Int { result.has(id) == (@board.tiles.get(id)?.is_placed == true) }
-
-  ids = @board.ids_where(tile => tile.is_placed).sorted_by(id => -@board.tile(id).kind().area())
-  some(:put_back(marked, _)) = @hint() else return ids
-  if is_hidden(@board, ids, marked) { ids.sorted_by(id => id == marked) } else { ids }
-}
-
-fn is_hidden(board: Board, layers: [Int], id: Int) -> Bool {
-  depth = layers.find(id) else return false
-  above = Set.of(layers[depth + 1..].flat_map(other => board.tile(other).piece.cells()))
-  board.tile(id).piece.cells().all(cell => above.has(cell))
-}
-
 // The tile that shows on one of the tray's piles.
 pub fn Game.top_of(self, kind: Kind) -> Int? {
   claim (result is none)
@@ -185,56 +144,8 @@ pub fn Game.set_grip(edit self, grip: Grip?) {
   @grip = grip
 }
 
-// Why a command can't be run now, if it can't.
-pub fn Game.refusal(self, command: Command) -> Refusal? {
-  claim if command == :split {
-    (result is none) == (@selected is some(id) and can_split(@board, id))
-  }
-
-  claim if command == :merge {
-    (result is none) == (@selected is some(id) and has_partners(@board, id))
-  }
-
-  claim if command == :undo { (result is none) == (@history.past.size > 0) }
-  claim if command == :redo { (result is none) == (@history.future.size > 0) }
-  claim if command == :start_over {
-    (result is none) == any _, tile in @board.tiles {
-      tile.piece.kind.scale != :large
-        or not is_alike(tile, Tile { piece: Piece { kind: tile.piece.kind } })
-    }
-  }
-
-  claim if command == :hint { (result is none) == (@score() is none) }
-
-  is_possible = match command {
-    :hint if @score() is not none => return :already_won
-    :undo => @history.can_undo()
-    :redo => @history.can_redo()
-    :start_over => @board.tiles.any((_, tile) => not tile.is_as_dealt())
-    :select_next | :deselect | :hint => true
-    else => return @refusal_for_tile(command)
-  }
-
-  if is_possible { none } else { :nothing_to_do }
-}
-
-spec fn can_split(board: Board, id: Int) -> Bool {
-  board.tiles.get(id) is some(tile) and tile.piece.kind.scale != :small
-}
-
-fn Game.refusal_for_tile(self, command: Command) -> Refusal? {
-  kind = @selected_tile()?.kind() else return :nothing_selected
-  matching = @board.tiles.count((_, tile) => tile.kind() == kind)
-  match command {
-    :split if kind.scale == :small => :too_small
-    :merge if kind.scale == :large => :too_large
-    :merge if matching < 4 => :too_few(matching)
-    else => none
-  }
-}
-
 pub fn Game.run(edit self, command: Command) {
-  spec is_obeyed = (old @grip)?.is_dragging != true and (old self).refusal(command) is none
+  spec is_obeyed = (old @grip)?.is_dragging != true and refusal(old self, command) is none
   claim if is_obeyed { is_done(command, old self, self) } else { is_untouched(old self, self) }
   claim command is :undo | :redo or is_recorded(old self, self)
   claim if command == :hint { is_untouched(old self, self) }
@@ -254,7 +165,7 @@ pub fn Game.run(edit self, command: Command) {
 
   @grip = none
   if command == :start_over { @question = none }
-  if @refusal(command) is some(why) {
+  if refusal(self, command) is some(why) {
     @outcome = :refused(why)
     return
   }

@@ -30,12 +30,12 @@ test "undo, redo and starting over are each one step" {
 test "there's nothing to start over from, once the pieces are back as they were dealt" {
   there_and_back: List<Command> = each([:place, :put_back], [:split, :merge])
   game = play(:duck, [Command.select_next] + there_and_back + [:turn, :undo, :start_over])
-  expect game.outcome == :refused(:nothing_to_do) and game.refusal(:redo) is none
+  expect game.outcome == :refused(:nothing_to_do) and refusal(game, :redo) is none
 }
 
 test "nor once a chair has been flipped, and turned until it looks as it was dealt" {
   game = play(:duck, [:select_next, :flip, :turn, :turn, :undo, :start_over])
-  expect game.outcome == :refused(:nothing_to_do) and game.refusal(:redo) is none
+  expect game.outcome == :refused(:nothing_to_do) and refusal(game, :redo) is none
 }
 
 // The corners of a tile's outline, and of each of its quarters, in hundredths of a cell. A pile

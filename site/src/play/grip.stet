@@ -4,6 +4,7 @@ import ../rules/lattice { Spot }
 import ../rules/piece { Kind, Piece }
 import ./game { Game, is_recorded, is_untouched, moves_only }
 import ./landing { landing }
+import ./layers { layers }
 
 // On a phone a cell can be narrower than a finger's slack, and a move of one cell is still a drag.
 const longest_tap_on_mat = 0.75
@@ -29,7 +30,7 @@ pub fn press_mat(edit game: Game, pointer: Pointer) {
   claim is_untouched(old game, game)
 
   if game.grip is not none { return }
-  under = game.layers().last_where(id => game.board.tile(id).piece.contains(pointer.spot))
+  under = layers(game).last_where(id => game.board.tile(id).piece.contains(pointer.spot))
   if under is none and game.selected is some(id) and not game.board.tile(id).is_placed {
     take_hold(edit game, id, pointer, pointer.spot, is_dragging: true)
   } else if (under else tile_beside(game, pointer)) is some(id) {
@@ -40,7 +41,7 @@ pub fn press_mat(edit game: Game, pointer: Pointer) {
 }
 
 fn tile_beside(game: Game, pointer: Pointer) -> Int? {
-  game.layers().last_where(id => {
+  layers(game).last_where(id => {
     centers = game.board.tile(id).piece.cells().map(cell => game.mat.lattice.center(cell))
     centers.any(center => center.distance_to(pointer.spot) < 0.4 + pointer.slack)
   })

@@ -7,8 +7,9 @@ import ../rules/lattice { Point }
 import ../rules/levels { Level }
 import ../rules/records { better_solution }
 import ../rules/solutions { par_solution }
-import ./game { Command }
+import ./command { Command }
 import ./helpers { pieces }
+import ./refusal { refusal }
 import ./snapshot { Snapshot }
 
 fn pointer_at(spot: Spot, id: Int = 1) -> Pointer { Pointer { id, spot, slack: 0.2 } }
@@ -20,7 +21,7 @@ fn drag_into_place(edit game: Game, piece: Piece) {
   while game.top_of(piece.kind) is none {
     medium = game.top_of(Kind { ..piece.kind, scale: :medium })
     game.select(medium else game.top_of(Kind { ..piece.kind, scale: :large }))
-    expect game.refusal(:split) is none
+    expect refusal(game, :split) is none
     game.run(:split)
   }
 
@@ -65,7 +66,7 @@ test "a press takes the smallest piece under it, or one that it just misses, or 
     (1.95, 9.5, large),
     (1.0, 9.5, none),
   ] {
-    game.select(game.layers()[0])
+    game.select(layers(game)[0])
     press_mat(edit game, pointer_at(Spot { x, y }))
     expect game.selected_tile()?.piece == expected
     cancel(edit game, 1)
@@ -211,7 +212,7 @@ test "a merge takes the same partners, wherever off the mat its piece was let go
   var rng = random.new(seed)
   level = Level.all[rng.below(Level.all.size)]
   var game = game_with(level, pieces(par_solution(level)))
-  id = game.layers()[rng.below(game.layers().size)]
+  id = layers(game)[rng.below(layers(game).size)]
   piece = game.board.tile(id).piece
   var by_button = copy game
   by_button.select(id)
@@ -240,7 +241,7 @@ test "any game can be resumed from its snapshot" (seed: u32) {
   for _ in 0..300 { take_step(edit game, random_step(edit rng, game)) }
   resumed = Snapshot(game.board).resume(game.puzzle) else panic("it was a real game")
   expect resumed.board.splits == game.board.splits
-  expect resumed.layers().map(id => resumed.board.tile(id))
-    == game.layers().map(id => game.board.tile(id))
+  expect layers(resumed).map(id => resumed.board.tile(id))
+    == layers(game).map(id => game.board.tile(id))
   expect Snapshot(resumed.board) == Snapshot(game.board)
 }

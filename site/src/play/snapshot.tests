@@ -1,5 +1,5 @@
 import ../rules/levels { Level }
-import ./game { Command }
+import ./command { Command }
 import ./helpers { pieces }
 
 fn on_mat(text: Str) -> Snapshot {

@@ -2,6 +2,7 @@ import json
 import test_tabs { BoundingBox, BrowserTab, css, open_blank_tab }
 import ../hints/positions { best_known, game_with }
 import ../play/helpers as play { pieces }
+import ../play/layers { layers }
 import ../play/snapshot { Snapshot }
 import ../rules/records { better_solution }
 import ../rules/solutions { par_solution }
@@ -96,7 +97,7 @@ test "a card that names the best fits wherever it would without" {
     if level == :pyramid { pieces(par_solution(level)) } else { best_known(level) },
   )
   if level != :pyramid {
-    game.select(game.layers()[0])
+    game.select(layers(game)[0])
     game.run(:split)
   }
 

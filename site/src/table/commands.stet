@@ -2,7 +2,9 @@
 import icons { Icon }
 import widgets/dialog
 import widgets/shortcuts
-import ../play/game { Command, Game }
+import ../play/command { Command }
+import ../play/game { Game }
+import ../play/refusal { refusal }
 
 pub const keys: List<shortcuts.Command<Command>> = [
   shortcuts.Command { id: :turn, label: "Turn", keys: "r" },
@@ -28,7 +30,7 @@ pub const keys: List<shortcuts.Command<Command>> = [
 pub view CommandButton(edit game: Game, command: Command, icon: icons.Drawing, ...button) {
   entry = keys.first_where(key => key.id == command) else return
   <button
-    aria-disabled={@game.refusal(command) is not none}
+    aria-disabled={refusal(@game, command) is not none}
     data-tip={entry.label}
     data-tip-keys={if entry.keys.size == 1 { entry.keys.upper_ascii() }}
     on.click={@game.run(command)}

@@ -1,7 +1,8 @@
 import json
 import test_tabs { BrowserTab, becomes_true, css, open_blank_tab, wait }
 import ../drawing/paths
-import ../play/game { Command, Game }
+import ../play/command { Command }
+import ../play/game { Game }
 import ../play/helpers { pieces }
 import ../play/snapshot { Snapshot }
 import ../rules/levels { Level }

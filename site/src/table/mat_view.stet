@@ -5,6 +5,7 @@ import ../drawing/pictures { Silhouette }
 import ../play/game { Game }
 import ../play/grip { Grip }
 import ../play/landing { fits, landing }
+import ../play/layers { layers }
 import ../rules/lattice { Cell, Spot }
 import ../rules/mat { Mat }
 import ./hint_marks { MatMarks }
@@ -44,7 +45,7 @@ pub view MatView(edit game: Game) {
           <rect width="0.16" height="0.4" fill="#4a0410" opacity="0.7"/>
         </pattern>
       </defs>
-      for id in @game.layers() if id != @dragged {
+      for id in layers(@game) if id != @dragged {
         piece = @board.tiles.get(id)?.piece else continue
         <MovingPiece class="placed" piece={piece} spot={@mat.lattice.spot(piece.pivot())}/>
       }

@@ -1,7 +1,7 @@
 import test_tabs { BrowserTab, css, open_tab, role }
 import ../drawing/paths { area_of }
 import ../hints/positions { game_with }
-import ../play/game { Command }
+import ../play/command { Command }
 import ../play/helpers as play { pieces }
 import ./commands
 import ./helpers { coach, figures, open_game, piles, press_keys, saved_pieces }
