@@ -2,7 +2,8 @@
 // interrupted has nothing to take back.
 import ../rules/lattice { Spot }
 import ../rules/piece { Kind, Piece }
-import ./game { Game, is_recorded, is_untouched, moves_only }
+import ./game { Game }
+import ./game_specs { is_recorded, is_untouched, moves_only }
 import ./landing { landing }
 import ./layers { layers }
 
