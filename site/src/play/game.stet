@@ -1,13 +1,14 @@
 // A puzzle being played: its board, the piece that's selected, and what can be undone.
+// Below the type come what can be read of a game, running a command, the moves, and then hints.
 import ../hints/hint { Hint }
 import ../hints/question { Question }
 import ../hints/supply { Supply }
 import ../rules/board { Board, Tile, is_alike }
-import ../rules/lattice { Cell, Point }
+import ../rules/lattice { Cell }
 import ../rules/mat { Mat }
 import ../rules/piece { Kind, Piece }
 import ../rules/puzzle { Puzzle }
-import ./command { Command }
+import ./command { Arrow, Command }
 import ./game_specs {
   has_new_step, has_no_stale_hint, is_done, is_in_play, is_kind_of, is_recorded, is_untouched,
   merges_only, moves_only, splits_only,
@@ -71,34 +72,6 @@ pub fn Game.score(self) -> Int? {
   @puzzle.score(@board)
 }
 
-pub fn Game.hint(self) -> Hint? { (try @question).answer }
-
-pub fn Game.marked_pile(self) -> Supply? { (try @question).supply_on(@board) }
-
-// The board that a hint has been asked for, until it's answered.
-pub fn Game.unanswered(self) -> Board? {
-  asked = try @question
-  if asked.answer is none { asked.board } else { none }
-}
-
-// Shows the hint that was worked out for a board, unless the game has moved on.
-pub fn Game.answer(edit self, board: Board, hint: Hint) {
-  claim is_untouched(old self, self)
-  claim board == @board or identical(self, old self)
-  claim if has_no_stale_hint(old self) { has_no_stale_hint(self) }
-
-  if @unanswered() != board or @board != board { return }
-  @question = Question { board, answer: hint }
-  @outcome = :quiet
-}
-
-fn Game.drop_stale_hint(edit self) {
-  claim has_no_stale_hint(self)
-  claim identical(self, Game { ..old self, question: @question })
-
-  if @question?.stands_on(@board) == false { @question = none }
-}
-
 // The tile that shows on one of the tray's piles.
 pub fn Game.top_of(self, kind: Kind) -> Int? {
   claim (result is none)
@@ -138,41 +111,46 @@ pub fn Game.run(edit self, command: Command) {
   claim if command == :hint { is_untouched(old self, self) }
   claim if has_no_stale_hint(old self) { has_no_stale_hint(self) }
 
-  // A piece in the air can be turned, flipped or let go, and nothing else can change under it.
+  // Nothing can change under a piece that's in the air, but Escape lets go of it.
   if edit @grip is some(held) and held.is_dragging and command != :deselect {
-    match command {
-      :turn => held.piece = held.piece.turned(1)
-      :turn_back => held.piece = held.piece.turned(-1)
-      :flip => held.piece = held.piece.flipped()
-      else => {}
-    }
-
+    held.run_in_air(command)
     return
   }
 
   @grip = none
+
+  // Start over clears a hint even if it's refused, when there's nothing else to clear.
   if command == :start_over { @question = none }
-  if refusal(self, command) is some(why) {
-    @outcome = :refused(why)
-    return
-  }
+  if refusal(self, command) is some(why) { @outcome = :refused(why) } else { @obey(command) }
+}
+
+fn Game.obey(edit self, command: Command) {
+  proved require @grip is none and refusal(self, command) is none
+  claim is_done(command, old self, self)
+  claim command is :undo | :redo or is_recorded(old self, self)
+  claim has_no_stale_hint(self)
 
   @outcome = :quiet
   match command {
     :undo => @history.undo(edit @board)
     :redo => @history.redo(edit @board)
-    :start_over => {
-      @history.record(replace(edit @board, @puzzle.start()))
-      @selected = none
-    }
+    :start_over => @start_over()
     :select_next => @select_next()
     :deselect => @selected = none
-    :hint => if @question?.board != @board { @question = Question { board: @board } }
-    else => if @selected is some(id) { @run_on_tile(id, command) }
+    :hint => @ask_for_hint()
+    :turn | :turn_back | :flip | :split | :merge | :place | :put_back | :left | :right | :up
+      | :down => @run_on_tile(@selected else ruled_out(), command)
   }
 
   @selected = if_present(@board, @selected)
   @drop_stale_hint()
+}
+
+fn Game.start_over(edit self) {
+  proved require @grip is none
+
+  @selected = none
+  @history.record(replace(edit @board, @puzzle.start()))
 }
 
 fn Game.select_next(edit self) {
@@ -183,6 +161,7 @@ fn Game.select_next(edit self) {
 
 fn Game.run_on_tile(edit self, id: Int, command: Command) {
   proved require @grip is none
+  proved require command is not (:undo | :redo | :start_over | :select_next | :deselect | :hint)
   proved require if command == :split { can_split(@board, id) }
   proved require if command == :merge { has_partners(@board, id) }
   claim match command {
@@ -201,25 +180,27 @@ fn Game.run_on_tile(edit self, id: Int, command: Command) {
     :split => @split(id)
     :merge => @merge(id)
     :put_back => @put_back(id, tile.piece)
-    _ if tile.is_placed => {
-      moved = tile.piece.moved(step_for(command, tile.piece))
-      if @mat.holds(moved) { @lay(id, moved) }
-    }
-    else => @lay(id, tile.piece.centered_on(@mat.lattice.point_near(@mat.center)))
+    :place => if not tile.is_placed { @lay_in_middle(id) }
+    :left => @nudge(id, :left)
+    :right => @nudge(id, :right)
+    :up => @nudge(id, :up)
+    :down => @nudge(id, :down)
+    :undo | :redo | :start_over | :select_next | :deselect | :hint => ruled_out()
   }
 }
 
-// Columns lean on the triangular lattice, so going straight up or down takes a zigzag.
-fn step_for(command: Command, piece: Piece) -> Point {
-  zigzag = if piece.lattice() == :triangular { 1 } else { 0 }
-  odd = piece.at.y.floor_mod(2)
-  match command {
-    :left => Point { x: -1 }
-    :right => Point { x: 1 }
-    :up => Point { x: zigzag * (1 - odd), y: -1 }
-    :down => Point { x: -zigzag * odd, y: 1 }
-    else => Point {}
-  }
+// An arrow brings a piece from the tray as Place does, and never takes one off the mat.
+fn Game.nudge(edit self, id: Int, arrow: Arrow) {
+  claim moves_only(id, old @board, @board) and is_recorded(old self, self)
+
+  tile = @board.tile(id)
+  if not tile.is_placed { return @lay_in_middle(id) }
+  moved = tile.piece.moved(arrow.step_for(tile.piece))
+  if @mat.holds(moved) { @lay(id, moved) }
+}
+
+fn Game.lay_in_middle(edit self, id: Int) {
+  @lay(id, @board.tile(id).piece.centered_on(@mat.lattice.point_near(@mat.center)))
 }
 
 // Puts a tile on the mat, or in the tray if that place is off the mat.
@@ -333,9 +314,43 @@ fn Game.merge(edit self, id: Int) {
   @outcome = :merged(piece.kind, if is_placed { 0 } else { on_mat })
 }
 
+pub fn Game.hint(self) -> Hint? { (try @question).answer }
+
+pub fn Game.marked_pile(self) -> Supply? { (try @question).supply_on(@board) }
+
+// The board that a hint has been asked for, until it's answered.
+pub fn Game.unanswered(self) -> Board? {
+  asked = try @question
+  if asked.answer is none { asked.board } else { none }
+}
+
+// Asking again on the same board keeps the answer, or the wait for it.
+fn Game.ask_for_hint(edit self) {
+  if @question?.board != @board { @question = Question { board: @board } }
+}
+
+// Shows the hint that was worked out for a board, unless the game has moved on.
+pub fn Game.answer(edit self, board: Board, hint: Hint) {
+  claim is_untouched(old self, self)
+  claim board == @board or identical(self, old self)
+  claim if has_no_stale_hint(old self) { has_no_stale_hint(self) }
+
+  if @unanswered() != board or @board != board { return }
+  @question = Question { board, answer: hint }
+  @outcome = :quiet
+}
+
+// Every change to the board ends with this. hints/question.stet says how long a hint lasts.
+fn Game.drop_stale_hint(edit self) {
+  claim has_no_stale_hint(self)
+  claim identical(self, Game { ..old self, question: @question })
+
+  if @question?.stands_on(@board) == false { @question = none }
+}
+
 // Each caller has to prove that it can't get here.
 fn ruled_out() -> never {
   proved require false
 
-  panic("a split or a merge that wasn't refused")
+  panic("a command that should have been refused")
 }

@@ -1,5 +1,5 @@
 import ../drawing/pictures { frame }
-import ../rules/lattice { Spot }
+import ../rules/lattice { Point, Spot }
 import ../rules/levels { Level }
 import ../rules/piece { Scale }
 import ./helpers { pieces }

@@ -2,6 +2,7 @@
 // interrupted has nothing to take back.
 import ../rules/lattice { Spot }
 import ../rules/piece { Kind, Piece }
+import ./command { Command }
 import ./game { Game }
 import ./game_specs { is_recorded, is_untouched, moves_only }
 import ./landing { landing }
@@ -24,6 +25,16 @@ pub data Grip {
 }
 
 pub fn Grip.pivot(self) -> Spot { @pointer.spot.plus(@offset) }
+
+// A piece that's being dragged can be turned or flipped, and takes no other command.
+pub fn Grip.run_in_air(edit self, command: Command) {
+  match command {
+    :turn => @piece = @piece.turned(1)
+    :turn_back => @piece = @piece.turned(-1)
+    :flip => @piece = @piece.flipped()
+    else => {}
+  }
+}
 
 // A press takes the piece that's under it. If one is selected in the tray, a press on the bare mat
 // brings that one instead.

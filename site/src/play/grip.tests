@@ -7,7 +7,6 @@ import ../rules/lattice { Point }
 import ../rules/levels { Level }
 import ../rules/records { better_solution }
 import ../rules/solutions { par_solution }
-import ./command { Command }
 import ./helpers { pieces }
 import ./refusal { refusal }
 import ./snapshot { Snapshot }
