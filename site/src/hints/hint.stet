@@ -2,10 +2,10 @@
 import ../play/merging { plan_merge }
 import ../rules/board { Board, can_merge }
 import ../rules/coverage { Coverage, cells_under }
+import ../rules/footprint { footprint }
 import ../rules/lattice { Cell, Point }
 import ../rules/piece { Piece }
 import ../rules/puzzle { Puzzle }
-import ./patch { footprint }
 import ./search { Finding, search }
 
 // `splits` is the score of the win that the piece is part of.

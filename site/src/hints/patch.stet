@@ -1,5 +1,6 @@
 // A connected part of what's bare, and the places where a piece could lie in it.
 import bitset { BitSet }
+import ../rules/footprint { in_order, shape_of }
 import ../rules/lattice { Cell, Lattice }
 import ../rules/piece { Kind, Piece }
 
@@ -26,18 +27,13 @@ pub fn patches(lattice: Lattice, bare: [Cell]) -> List<List<Cell>> {
   found.sorted_by(patch => patch.size)
 }
 
-fn in_order(cells: [Cell]) -> List<Cell> { cells.sorted_by(cell => (cell.y, cell.x)) }
-
-// Chairs and boats look the same in two facings, so pieces are compared by this.
-pub fn footprint(piece: Piece) -> List<Cell> { in_order(piece.cells()) }
-
 // Every different way that a piece of these kinds can lie in the patch.
 pub fn places_in(lattice: Lattice, patch: [Cell], kinds: [Kind]) -> List<Place> {
   var numbers = Map<Cell, Size>()
   for number, cell in patch { numbers[cell] = number }
 
   var places = List<Place>()
-  for shape in kinds.filter(kind => kind.area() <= patch.size).flat_map(shapes_of) {
+  for shape in kinds.filter(kind => kind.area() <= patch.size).flat_map(distinct_facings) {
     own = shape.cells()
     rim = Set.of(own.flat_map(cell => lattice.neighbors(cell)).filter(cell => not own.has(cell)))
     for anchor in patch {
@@ -57,12 +53,10 @@ pub fn places_in(lattice: Lattice, patch: [Cell], kinds: [Kind]) -> List<Place> 
 }
 
 // A piece in each facing that looks different.
-fn shapes_of(kind: Kind) -> List<Piece> {
+fn distinct_facings(kind: Kind) -> List<Piece> {
   var seen = Set<List<Cell>>()
-  kind.family.lattice.facings().map(facing => Piece { kind, facing }).filter(piece => {
-    cells = footprint(piece)
-    seen.add(cells.map(cell => Cell { x: cell.x - cells[0].x, y: cell.y - cells[0].y }))
-  })
+  facings = kind.family.lattice.facings().filter(facing => seen.add(shape_of(kind, facing)))
+  facings.map(facing => Piece { kind, facing })
 }
 
 // Drops each place that would leave a cell beside it with no way to be covered, until there are no

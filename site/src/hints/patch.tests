@@ -1,5 +1,6 @@
 import ../play/helpers { pieces }
 import ../rules/family { Family }
+import ../rules/footprint { footprint }
 import ../rules/lattice { Point }
 import ../rules/levels { Level }
 import ../rules/piece { Scale }

@@ -1,8 +1,8 @@
 // A hint that's been asked for, and how long it lasts.
 import ../rules/board { Board }
+import ../rules/footprint { footprint }
 import ../rules/piece { Piece }
 import ./hint { Hint }
-import ./patch { footprint }
 import ./supply { Supply, supply }
 
 // `board` is the one that it was asked on. There's no answer while that's being worked out.

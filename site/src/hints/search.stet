@@ -2,9 +2,10 @@
 // take the fewest splits, and the tray can be split and merged into any that have the right area.
 import ../rules/coverage { cells_under }
 import ../rules/family { Family }
+import ../rules/footprint { footprint }
 import ../rules/lattice { Cell }
 import ../rules/piece { Kind, Piece, Scale }
-import ./patch { Place, footprint, patches, places_in, prune }
+import ./patch { Place, patches, places_in, prune }
 import ./sweep { Fillings, Swept, sweep }
 
 // `cells` are where the trouble is. There are none if it's with the families' areas.

@@ -3,11 +3,12 @@
 import ../hints/hint { Hint }
 import ../hints/question { Question }
 import ../hints/supply { Supply }
-import ../rules/board { Board, Tile, is_alike }
+import ../rules/board { Board }
 import ../rules/lattice { Cell }
 import ../rules/mat { Mat }
 import ../rules/piece { Kind, Piece }
 import ../rules/puzzle { Puzzle }
+import ../rules/tile { Tile, is_alike }
 import ./command { Arrow, Command }
 import ./game_specs {
   has_new_step, has_no_stale_hint, is_done, is_in_play, is_kind_of, is_recorded, is_untouched,

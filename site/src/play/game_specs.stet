@@ -1,9 +1,10 @@
 // The terms that the claims about a game are written in. None of this runs, and it's kept apart
 // from the code that it checks, so that one slip can't change both.
-import ../rules/board { Board, Tile, is_alike }
+import ../rules/board { Board }
 import ../rules/mat { Mat }
 import ../rules/piece { Piece }
 import ../rules/puzzle { Puzzle }
+import ../rules/tile { Tile, is_alike }
 import ./command { Command }
 import ./game { Game }
 import ./merging { plan_merge }

@@ -1,12 +1,13 @@
 import math { tau }
 import random
 import ../hints/positions { game_with }
-import ../rules/board { Board, Tile }
+import ../rules/board { Board }
 import ../rules/family { Family }
 import ../rules/lattice { Point }
 import ../rules/levels { Level }
 import ../rules/records { better_solution }
 import ../rules/solutions { par_solution }
+import ../rules/tile { Tile }
 import ./helpers { pieces }
 import ./refusal { refusal }
 import ./snapshot { Snapshot }

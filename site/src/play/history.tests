@@ -1,6 +1,6 @@
 import extra/undo
-import ../rules/board { Tile }
 import ../rules/lattice { Point }
+import ../rules/tile { Tile }
 
 type Step = change | undo | redo
 

@@ -1,8 +1,9 @@
 // Choosing the three pieces that a fourth is merged with.
-import ../rules/board { Board, Tile, can_merge }
+import ../rules/board { Board, can_merge }
 import ../rules/coverage { cells_under }
 import ../rules/lattice { Cell }
 import ../rules/piece { Kind, Piece, larger }
+import ../rules/tile { Tile }
 
 pub data Merger { ids: [Int; 4], result: Tile }
 

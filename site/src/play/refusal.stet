@@ -1,6 +1,7 @@
 // When a command can't be run. The page dims its button, and says why if it's asked for anyway.
-import ../rules/board { Board, Tile, is_alike }
+import ../rules/board { Board }
 import ../rules/piece { Piece }
+import ../rules/tile { Tile, is_alike }
 import ./command { Command }
 import ./game { Game }
 import ./merging { has_partners }

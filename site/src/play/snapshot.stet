@@ -1,10 +1,11 @@
 // A board as it's saved. It has no score, since that's counted again as the pieces are cut.
 import json { Json }
-import ../rules/board { Board, Tile }
+import ../rules/board { Board }
 import ../rules/family { Family }
 import ../rules/lattice { Facing, Point, Turns }
 import ../rules/piece { Kind, Piece, Scale }
 import ../rules/puzzle { Puzzle }
+import ../rules/tile { Tile }
 import ./game { Game }
 
 pub data Snapshot { tiles: List<SavedTile> }

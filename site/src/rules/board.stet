@@ -1,83 +1,9 @@
 // The pieces that a player owns, and the only ways to change them.
 import ./coverage { cells_under }
 import ./family { Family }
-import ./lattice { Cell, Facing, Point }
+import ./lattice { Cell, Facing }
 import ./piece { Kind, Piece, larger }
-
-// A tile that isn't placed is in the tray, where its position doesn't show.
-pub data Tile { piece: Piece, is_placed: Bool = false }
-
-pub fn Tile.kind(self) -> Kind { @piece.kind }
-
-// A player can't tell the two apart. On the mat they cover the same cells, and in the tray one
-// could be slid onto the other. They needn't have the same facing, since a chair or a boat is its
-// own mirror image.
-pub spec fn is_alike(one: Tile, other: Tile) -> Bool {
-  if one.piece.kind != other.piece.kind or one.is_placed != other.is_placed { return false }
-  if one.is_placed {
-    return slides_onto(one.piece.cells(), other.piece.cells(), 0, 0)
-  }
-
-  own = Piece { kind: one.piece.kind, facing: one.piece.facing }.cells()
-  others = Piece { kind: other.piece.kind, facing: other.piece.facing }.cells()
-  one.piece.facing == other.piece.facing or any x: Int {
-    any y: Int { slides_onto(own, others, x, y) }
-  }
-}
-
-spec fn slides_onto(own: [Cell], others: [Cell], x: Int, y: Int) -> Bool {
-  (every from in own {
-    any to in others { to.x == from.x + x and to.y == from.y + y }
-  })
-    and every to in others {
-      any from in own { to.x == from.x + x and to.y == from.y + y }
-    }
-}
-
-pub fn Tile.looks_like(self, other: Tile) -> Bool {
-  claim result == is_alike(self, other)
-
-  if @kind() != other.kind() or @is_placed != other.is_placed { return false }
-  if @is_placed { return Set.of(@piece.cells()) == Set.of(other.piece.cells()) }
-  @piece.facing == other.piece.facing
-    or have_one_shape(
-      Piece { kind: @kind(), facing: @piece.facing }.cells(),
-      Piece { kind: other.kind(), facing: other.piece.facing }.cells(),
-    )
-}
-
-// If any slide takes one onto the other, it's the one that lines up their left and top edges.
-fn have_one_shape(own: [Cell], others: [Cell]) -> Bool {
-  require not own.is_empty(), not others.is_empty()
-  claim result == any x: Int {
-    any y: Int { slides_onto(own, others, x, y) }
-  }
-
-  slide = corner_of(others).minus(corner_of(own))
-  slid = own.map(cell => Cell { x: cell.x + slide.x, y: cell.y + slide.y })
-  is_same = Set.of(slid) == Set.of(others)
-  prove is_same == slides_onto(own, others, slide.x, slide.y)
-  is_same
-}
-
-fn corner_of(cells: [Cell]) -> Point {
-  require not cells.is_empty()
-  claim every cell in cells { result.x <= cell.x and result.y <= cell.y }
-  claim (any cell in cells { cell.x == result.x }) and any cell in cells { cell.y == result.y }
-
-  var corner = Point { x: cells[0].x, y: cells[0].y }
-  for cell in cells {
-    corner = Point { x: min(corner.x, cell.x), y: min(corner.y, cell.y) }
-  }
-
-  corner
-}
-
-pub fn Tile.is_as_dealt(self) -> Bool {
-  @looks_like(Tile { piece: Piece { kind: Kind { ..@kind(), scale: :large } } })
-}
-
-fn Tile.with_kind(self, kind: Kind) -> Tile { Tile { ..self, piece: Piece { ..@piece, kind } } }
+import ./tile { Tile }
 
 // `stock` has the family of each large piece that the player started with. `splits` goes up with
 // each split, and down with each merge.

@@ -1,9 +1,10 @@
 // A silhouette to fill, with a solution that sets its par.
-import ./board { Board, Tile, spare_area }
+import ./board { Board, spare_area }
 import ./coverage { Coverage, cells_under, covers_exactly }
 import ./family { Family }
 import ./lattice { Cell, Facing, Lattice }
 import ./piece { Kind, Piece, larger }
+import ./tile { Tile }
 
 pub type Puzzle {
   pub readonly lattice: Lattice,
