@@ -1,33 +1,42 @@
 // Each level's best score in this browser. A level goes by the name that its board is saved under.
 import storage
 import ../play/snapshot { Snapshot }
-import ./wins { Course, Entry }
+import ./win_storage
+import ./wins { Entry, ScoreRules }
 
-var saved = wins.read_all()
+var saved = win_storage.read_all()
 
 // Wins that the browser has refused to save. They still count in this tab.
 var unsaved = List<Entry>()
 
-live other_tabs = storage.watch(wins.prefix, on.outside_change: catch_up())
+live other_tabs = storage.watch(wins.prefix, on.outside_change: sync())
 
-pub fn of(course: Course) -> Int? { course.best_in(@saved + @unsaved) }
+pub fn of(rules: ScoreRules) -> Int? { rules.best_in(@saved + @unsaved) }
 
 // Keeps a board's score, if it's won and that's a new best.
-pub fn count_win(course: Course, board: Snapshot) {
-  claim never uses Storage except [catch_up]
+pub fn count_win(rules: ScoreRules, board: Snapshot) {
+  claim never uses Storage except [sync, keep]
 
-  entry = course.entry_for(board) else return
-  catch_up()
-  if course.best_in(@saved + @unsaved + [entry]) == of(course) { return }
-  @unsaved.push(entry)
-  catch_up()
+  entry = rules.entry_for(board) else return
+
+  // A tab that was frozen may have missed a better win, and then this one isn't worth saving.
+  sync()
+  if rules.best_in(@saved + @unsaved + [entry]) != of(rules) { keep(entry) }
 }
 
-// Saves any win that hasn't been, if there's room, and reads those that a frozen tab has missed.
-pub fn catch_up() {
+fn keep(entry: Entry) {
   // It never removes a key, so it can't lose a best.
   claim before Storage.set(_, _, value) { value is not none }
 
-  @unsaved.retain(entry => not wins.save(entry))
-  @saved = wins.read_all()
+  if not win_storage.save(entry) { @unsaved.push(entry) }
+  @saved = win_storage.read_all()
+}
+
+// Tries again to save the wins that were refused, and reads those that other tabs have saved.
+pub fn sync() {
+  // This removes no key either.
+  claim before Storage.set(_, _, value) { value is not none }
+
+  @unsaved.retain(entry => not win_storage.save(entry))
+  @saved = win_storage.read_all()
 }

@@ -1,14 +1,15 @@
 import page
 import ../hints/positions { best_known, game_with }
+import ./win_storage { read_all, save }
 
-fn course_of(level: Level) -> Course { Course(level, level.puzzle()) }
+fn rules_of(level: Level) -> ScoreRules { ScoreRules(level, level.puzzle()) }
 
 fn best_board(level: Level) -> Snapshot { Snapshot(game_with(level, best_known(level)).board) }
 
 // A level as it would be if nobody had yet found a way under par.
-fn unbeaten(level: Level) -> Course {
+fn unbeaten(level: Level) -> ScoreRules {
   puzzle = level.puzzle()
-  Course { name: level.name, puzzle, record: Size(puzzle.par()) }
+  ScoreRules { name: level.name, puzzle, record: Size(puzzle.par()) }
 }
 
 test "a level's best is the fewest splits of its own wins, in any order" (wins: List<(Level, u8)>) {
@@ -17,7 +18,7 @@ test "a level's best is the fewest splits of its own wins, in any order" (wins: 
   entries = scores.map(((level, splits)) => Entry { key: "best.{level.name}.{splits}" })
   for level in Level.all {
     own = scores.filter(win => win.0 == level).map(win => Int(win.1))
-    expect course_of(level).best_in(entries) == own.sorted().first()
+    expect rules_of(level).best_in(entries) == own.sorted().first()
   }
 }
 
@@ -28,25 +29,25 @@ test "scores are compared as numbers, and other keys are passed over" {
     "best.hand.99999999999999999999", "best.hand_of_hands.8", "best.hand_of_hands.25", "board.hand",
   ]
   entries = keys.map(key => Entry { key })
-  expect [Level.hand, :hand_of_hands, :duck].map(level => course_of(level).best_in(entries))
+  expect [Level.hand, :hand_of_hands, :duck].map(level => rules_of(level).best_in(entries))
     == [9, 25, none]
 }
 
 test "a win that doesn't beat the record is saved as a bare key" {
   level = each(Level.all)
-  expect course_of(level).entry_for(best_board(level))
+  expect rules_of(level).entry_for(best_board(level))
     == Entry { key: "best.{level.name}.{level.record}" }
 }
 
 test "a win that beats every known solution counts and lasts, though its bare number didn't"
     with Storage = page.FakeStorage.new() {
   level = each(Level.all)
-  course = unbeaten(level)
-  if course.record == level.record { return }
-  entry = course.entry_for(best_board(level)) else panic("it's won")
+  rules = unbeaten(level)
+  if rules.record == level.record { return }
+  entry = rules.entry_for(best_board(level)) else panic("it's won")
   expect entry.key == "best.{level.name}.{level.record}"
-  expect save(Entry { key: entry.key }) and course.best_in(read_all()) is none
-  expect save(entry) and course.best_in(read_all()) == level.record
+  expect save(Entry { key: entry.key }) and rules.best_in(read_all()) is none
+  expect save(entry) and rules.best_in(read_all()) == level.record
 }
 
 test "a board vouches only for its own score, on its own level, and only if it wins" {

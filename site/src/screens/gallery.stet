@@ -2,7 +2,7 @@
 import icons { Icon }
 import storage
 import ../bests/bests
-import ../bests/wins { Course }
+import ../bests/wins { ScoreRules }
 import ../drawing/pictures { Dissection, Thumbnail }
 import ../play/snapshot { Snapshot }
 import ../rules/family { Family }
@@ -17,9 +17,10 @@ pub view Gallery() at "/" {
   live puzzles = Map.of(Level.all, level => (level, level.puzzle()))
   live cover = @puzzles[:hand_of_hands]
   live ratings =
-    @puzzles.filter_map((level, puzzle) => puzzle.rate(try bests.of(Course(level, puzzle))))
+    @puzzles.filter_map((level, puzzle) => puzzle.rate(try bests.of(ScoreRules(level, puzzle))))
 
-  task catch_up { bests.catch_up() }
+  // This tab may have missed another's win, or have one of its own that couldn't be saved.
+  task sync_bests { bests.sync() }
 
   <title>"Pieces Made of Themselves"</title>
   <main class="gallery">
@@ -66,13 +67,13 @@ view Chapter(family: Family, puzzles: Map<Level, Puzzle>) {
 
 view LevelCard(level: Level, puzzle: Puzzle) {
   live saved = storage.slot(snapshot.key_for(level.name), Snapshot { tiles: [] })
-  live course = Course(level, puzzle)
+  live rules = ScoreRules(level, puzzle)
 
   // A version of the page that kept no bests may have left this board won.
   task count_saved_win {
     restart on @saved.value
 
-    bests.count_win(@course, @saved.value)
+    bests.count_win(@rules, @saved.value)
   }
 
   <a class="level" href="/play/{level.name}">
@@ -80,7 +81,7 @@ view LevelCard(level: Level, puzzle: Puzzle) {
     <strong>{level.title}</strong>
     <small>
       "Par {puzzle.par()}"
-      if bests.of(@course) is some(best) { " · " <Best puzzle={puzzle} splits={best}/> }
+      if bests.of(@rules) is some(best) { " · " <Best puzzle={puzzle} splits={best}/> }
     </small>
   </a>
 }

@@ -5,7 +5,7 @@ import worker
 import widgets/shortcuts
 import widgets/tooltips
 import ../bests/bests
-import ../bests/wins { Course }
+import ../bests/wins { ScoreRules }
 import ../hints/hint { hint_for }
 import ../play/game { Game }
 import ../play/snapshot { Snapshot }
@@ -30,7 +30,7 @@ pub view TableView(level: Level, puzzle: Puzzle, children: view()) {
 
   var game = saved_game()
   var listener = shortcuts.Listener()
-  live course = Course(level, puzzle)
+  live rules = ScoreRules(level, puzzle)
   live board = @game.board
   live score = @game.score()
   live unanswered = @game.unanswered()
@@ -39,18 +39,22 @@ pub view TableView(level: Level, puzzle: Puzzle, children: view()) {
     @saved.value.resume(puzzle) else panic("it was checked as it was read")
   }
 
-  task save {
-    restart on @board
-
-    latest = Snapshot(@board)
-    if @score is not none { bests.count_win(@course, latest) }
-
+  fn save_board(latest: Snapshot) {
     // A tab that was frozen may have missed a whole game, which its next move mustn't replace.
     @saved.read_again()
     if latest != @saved.value { @saved.set(latest) }
+  }
 
-    // A smaller board may have made room for a win that was refused.
-    bests.catch_up()
+  // These steps share a task because their order matters when storage is nearly full. A win gets
+  // the first try at the room that's left. One that's refused gets another after the board is
+  // saved, since a smaller board may have made room.
+  task after_each_change {
+    restart on @board
+
+    latest = Snapshot(@board)
+    if @score is not none { bests.count_win(@rules, latest) }
+    save_board(latest)
+    bests.sync()
   }
 
   // A change to the board drops the question, which stops the search.
@@ -86,7 +90,7 @@ pub view TableView(level: Level, puzzle: Puzzle, children: view()) {
         <WinCard
           puzzle={puzzle}
           splits={splits}
-          best={bests.of(@course)}
+          best={bests.of(@rules)}
           can_be_beaten={level.record < puzzle.par()}
         >
           children()
