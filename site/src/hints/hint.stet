@@ -12,9 +12,10 @@ import ./search { Finding, search }
 pub type Hint = put_back(id: Int, why: Trouble) | merge(ids: [Int; 4]) | lay(Piece, splits: Int)
 pub type Trouble = striped | dead_end | unsure
 
-// A search is never cut short with this few cells bare, or in a silhouette as small as Duck's.
-const always_settled = 60
-const duck_cells = 96
+// A search is never cut short with this few cells bare, or in a silhouette that has this few in
+// all. Only Duck's is that small.
+const few_bare_cells = 60
+const small_silhouette_cells = 96
 
 // Otherwise these keep a hint well within two seconds. They count positions and not time, so that
 // any device gives the same hint. The second is shared by the pieces that might be put back.
@@ -38,7 +39,7 @@ pub fn hint_for(puzzle: Puzzle, board: Board) -> Hint {
   }
 
   if four_to_merge(board) is some(ids) { return :merge(ids) }
-  is_small = coverage.bare.size <= always_settled or puzzle.target.size <= duck_cells
+  is_small = coverage.bare.size <= few_bare_cells or puzzle.target.size <= small_silhouette_cells
   match finish(puzzle, board.placed(), if is_small { none } else { sweep_limit }) {
     :finished_by(missing) =>
       :lay(next_to_lay(puzzle, missing), score_of(puzzle, board.placed() + missing))
@@ -78,17 +79,36 @@ fn score_of(puzzle: Puzzle, solution: [Piece]) -> Int {
   puzzle.score(played.solved) else panic("a hint's win doesn't win")
 }
 
-// The largest. Of those, one that's no part of a piece of par's goes first, and a win under par
-// always has one. Otherwise a merge could leave only par's pieces, and hints would go back to par.
+// Missing pieces are compared by these fields in turn, and the least is laid first.
+data Priority {
+  // The largest size goes first.
+  minus_side: Int,
+  // Then one that's no part of a piece of par's, and a win under par always has one. Otherwise a
+  // merge could leave only par's pieces, and hints would go back to par.
+  is_part_of_par: Bool,
+  // Then the family with the bigger pieces, and then the first from the top left.
+  minus_area: Int,
+  row: Int,
+  column: Int,
+}
+
+Priority is Ordered
+
 fn next_to_lay(puzzle: Puzzle, missing: [Piece]) -> Piece {
   par = puzzle.solved.placed().map(piece => (piece.kind.family, Set.of(piece.cells())))
   first = missing.min_by(piece => {
     cells = footprint(piece)
-    is_part = par.any(((family, whole)) => {
+    is_part_of_par = par.any(((family, whole)) => {
       family == piece.kind.family and cells.all(cell => whole.has(cell))
     })
 
-    (-piece.kind.scale.side, is_part, -piece.kind.area(), cells[0].y, cells[0].x)
+    Priority {
+      minus_side: -piece.kind.scale.side,
+      is_part_of_par,
+      minus_area: -piece.kind.area(),
+      row: cells[0].y,
+      column: cells[0].x,
+    }
   })
 
   first else panic("a bare cell needs a piece")
@@ -159,6 +179,9 @@ fn squared_gap(piece: Piece, cells: [Cell]) -> Int? {
   steps.map(step => piece.lattice().squared_length(step)).min()
 }
 
+// A round of trials lifts each of its suspects in turn, and they share its positions equally.
+data Round { most_suspects: Int, positions: Int }
+
 // The suspect whose removal leads to the best win, or else the first whose removal might lead to
 // one. A quick round rules most of them out, which leaves more time for the others.
 fn best_to_lift(puzzle: Puzzle, board: Board, suspects: [Int]) -> Int {
@@ -166,12 +189,14 @@ fn best_to_lift(puzzle: Puzzle, board: Board, suspects: [Int]) -> Int {
 
   if suspects is [only] { return only }
   most = trial_cells / max(puzzle.coverage(board).bare.size, 1)
+  quick = Round { most_suspects: most, positions: trial_limit / 4 }
+  thorough = Round { most_suspects: most / 4, positions: trial_limit }
   var open: List<Int> = suspects
-  for (count, total) in [(most, trial_limit / 4), (most / 4, trial_limit)] {
+  for round in [quick, thorough] {
     invariant every id in open { suspects.has(id) }
 
-    open.truncate(count)
-    trials = open.map(id => (id, finish(puzzle, without(board, id), total / open.size)))
+    open.truncate(round.most_suspects)
+    trials = open.map(id => (id, finish(puzzle, without(board, id), round.positions / open.size)))
     wins = trials.filter_map(((id, finding)) => {
       if finding is :finished_by(missing) { (id, missing.size) } else { none }
     })

@@ -25,7 +25,7 @@ export fn search(par: [Piece], placed: [Piece], limit: Int?) -> Finding {
   // Small pieces come first, since they're the likeliest to fit when places are pruned.
   kinds = Scale.all.reversed()
     .flat_map(scale => Family.all.reversed().map(family => Kind { family, scale }))
-    .filter(kind => kind.area() <= spare_area(par, placed, kind.family))
+    .filter(kind => kind.area() <= area_to_lay(par, placed, kind.family))
 
   var so_far = Fillings(), is_certain = true, unfilled = List<Cell>()
   so_far[0] = []
@@ -43,13 +43,13 @@ export fn search(par: [Piece], placed: [Piece], limit: Int?) -> Finding {
     so_far = joined(so_far, swept.fillings)
   }
 
-  share = spare_area(par, placed, par[0].kind.family)
+  share = area_to_lay(par, placed, par[0].kind.family)
   missing = so_far.get(share) else return :stuck(unfilled, is_certain)
   :finished_by(missing)
 }
 
-// How much of a family is in the tray.
-fn spare_area(par: [Piece], placed: [Piece], family: Family) -> Int {
+// How much of a family a win has still to put on the mat.
+fn area_to_lay(par: [Piece], placed: [Piece], family: Family) -> Int {
   area_of(family, par) - area_of(family, placed)
 }
 

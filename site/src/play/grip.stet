@@ -11,6 +11,10 @@ import ./layers { layers }
 // On a phone a cell can be narrower than a finger's slack, and a move of one cell is still a drag.
 const longest_tap_on_mat = 0.75
 
+// About how far a square's or a triangle's edge is from its center. A near miss is measured from
+// there.
+const cell_radius = 0.4
+
 // `slack` is how far it may wander during a tap, or miss a piece by.
 pub data Pointer { id: Int, spot: Spot, slack: F64 }
 
@@ -55,7 +59,7 @@ pub fn press_mat(edit game: Game, pointer: Pointer) {
 fn tile_beside(game: Game, pointer: Pointer) -> Int? {
   layers(game).last_where(id => {
     centers = game.board.tile(id).piece.cells().map(cell => game.mat.lattice.center(cell))
-    centers.any(center => center.distance_to(pointer.spot) < 0.4 + pointer.slack)
+    centers.any(center => center.distance_to(pointer.spot) < cell_radius + pointer.slack)
   })
 }
 

@@ -193,14 +193,14 @@ pub spec fn Board.layers_on(self, cell: Cell) -> Int {
     .sum(tile => if tile.is_placed { tile.piece.cells().count(own => own == cell) } else { 0 })
 }
 
-pub spec fn spare_area(tile: Tile) -> Int {
+pub spec fn area_in_tray(tile: Tile) -> Int {
   if tile.is_placed { 0 } else { tile.kind().area() }
 }
 
 // Every cell under the pieces on the mat, as many times as it's covered.
 pub fn Board.covered(self) -> List<Cell> {
   claim every cell: Cell { result.count(other => other == cell) == @layers_on(cell) }
-  claim result.size == @area() - @tiles.values().sum(spare_area)
+  claim result.size == @area() - @tiles.values().sum(area_in_tray)
 
   cells_under(@placed())
 }

@@ -1,5 +1,5 @@
 // A silhouette to fill, with a solution that sets its par.
-import ./board { Board, spare_area }
+import ./board { Board, area_in_tray }
 import ./coverage { Coverage, cells_under, covers_exactly }
 import ./family { Family }
 import ./lattice { Cell, Facing, Lattice }
@@ -135,8 +135,8 @@ pub proof fn a_win_uses_every_piece(puzzle: Puzzle, board: Board) {
 
   if puzzle.score(board) is not none {
     covers_are_one_size(board.covered(), puzzle.solved.covered(), puzzle.target)
-    prove puzzle.solved.tiles.values().sum(spare_area) == 0
-    prove board.tiles.values().sum(spare_area) == 0
+    prove puzzle.solved.tiles.values().sum(area_in_tray) == 0
+    prove board.tiles.values().sum(area_in_tray) == 0
   }
 }
 

@@ -7,6 +7,9 @@ import ../rules/piece { Kind }
 const mouse_slack_pixels = 4.0
 const finger_slack_pixels = 9.0
 
+// A piece from the tray is held this many slacks above a finger, so that the finger can't hide it.
+const finger_lift_in_slacks = 5.0
+
 fn pointer_of(event: PointerEvent, game: Game) -> Pointer? {
   box = try page.rect("#mat")
   pixels = if event.touch { finger_slack_pixels } else { mouse_slack_pixels }
@@ -29,7 +32,8 @@ pub fn press_mat(edit game: Game, event: PointerEvent) {
 pub fn press_pile(edit game: Game, kind: Kind, event: PointerEvent) {
   if event.button != 0 { return }
   pointer = pointer_of(event, game) else return
-  grip.press_pile(edit game, kind, pointer, if event.touch { 5.0 * pointer.slack } else { 0.0 })
+  lift = if event.touch { finger_lift_in_slacks * pointer.slack } else { 0.0 }
+  grip.press_pile(edit game, kind, pointer, lift)
 }
 
 pub fn move(edit game: Game, event: PointerEvent) {
