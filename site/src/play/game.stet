@@ -17,7 +17,7 @@ import ./game_specs {
 import ./grip { Grip }
 import ./history { History }
 import ./merging { has_partners, plan_merge }
-import ./refusal { Refusal, can_split, refusal }
+import ./refusal { Refusal, can_split, can_start_over, refusal }
 
 // What the latest command did, if the page has anything to say about it.
 pub type Outcome = quiet | split(into: Kind) | merged(into: Kind, lifted: Int) | refused(Refusal)
@@ -127,6 +127,7 @@ pub fn Game.run(edit self, command: Command) {
 
 fn Game.obey(edit self, command: Command) {
   proved require @grip is none and refusal(self, command) is none
+  proved require if command == :start_over { can_start_over(@board) }
   claim is_done(command, old self, self)
   claim command is :undo | :redo or is_recorded(old self, self)
   claim has_no_stale_hint(self)

@@ -26,13 +26,7 @@ pub fn refusal(game: Game, command: Command) -> Refusal? {
 
   claim if command == :undo { (result is none) == (game.history.past.size > 0) }
   claim if command == :redo { (result is none) == (game.history.future.size > 0) }
-  claim if command == :start_over {
-    (result is none) == any _, tile in game.board.tiles {
-      tile.piece.kind.scale != :large
-        or not is_alike(tile, Tile { piece: Piece { kind: tile.piece.kind } })
-    }
-  }
-
+  claim if command == :start_over { (result is none) == can_start_over(game.board) }
   claim if command == :hint { (result is none) == (game.score() is none) }
 
   is_possible = match command {
@@ -49,6 +43,13 @@ pub fn refusal(game: Game, command: Command) -> Refusal? {
 
 pub spec fn can_split(board: Board, id: Int) -> Bool {
   board.tiles.get(id) is some(tile) and tile.piece.kind.scale != :small
+}
+
+pub spec fn can_start_over(board: Board) -> Bool {
+  any _, tile in board.tiles {
+    tile.piece.kind.scale != :large
+      or not is_alike(tile, Tile { piece: Piece { kind: tile.piece.kind } })
+  }
 }
 
 fn refusal_for_tile(game: Game, command: Command) -> Refusal? {
