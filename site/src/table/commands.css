@@ -13,14 +13,3 @@ button[aria-disabled="true"] { opacity: 0.45; pointer-events: auto }
 }
 .tools button:not([aria-disabled="true"]):hover { border-color: var(--primary-text) }
 .tools :global(svg) { width: 1.35rem; height: 1.35rem; color: var(--primary-text) }
-
-/* Here the tools are beside the mat, and have given up some of their width to it. */
-@media (480px <= width < 540px) and (orientation: landscape) {
-  .tools { gap: 0.2rem }
-  .tools button { font-size: 0.7rem }
-}
-
-/* A phone has no keys, and no room to spare. */
-@media (hover: none) and (max-width: 46rem) {
-  .keys { display: none }
-}

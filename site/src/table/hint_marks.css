@@ -24,7 +24,7 @@
   position: absolute;
   top: -0.4rem;
   right: -0.3rem;
-  z-index: 1;
+  z-index: 1; /* Over the next pile. This counts only within the tray. */
   width: 1.4rem;
   height: 1.4rem;
   padding: 0.15rem;

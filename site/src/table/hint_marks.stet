@@ -41,7 +41,7 @@ view Marks(pieces: [Piece], ...g) {
 }
 
 pub view PileMark(step: Supply) {
-  <span class="pile-mark" data-step={if step is :split(_) { "split" } else { "merge" }}>
+  <span class="pile-mark">
     <Icon name={if step is :split(_) { icons.scissors } else { icons.shrink }}/>
   </span>
 }

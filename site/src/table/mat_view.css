@@ -15,12 +15,7 @@
 .selection :global(.seams) { opacity: 0.35 }
 
 .placed { cursor: grab }
-.dragging { z-index: 2; cursor: grabbing }
+.dragging { cursor: grabbing }
 .held { opacity: 0.82; pointer-events: none }
 .shadow { fill: #ffffff14; stroke: #ffffff70; stroke-width: 0.06; stroke-dasharray: 0.2 0.15 }
 .shadow.fits { fill: #b9ffd9a0; stroke: white; stroke-width: 0.1; stroke-dasharray: none }
-
-/* Here the score is right below the mat, and a shadow would show up the paper behind its words. */
-@media (max-width: 46rem) and (orientation: portrait), (width < 480px) {
-  .ground { box-shadow: none }
-}

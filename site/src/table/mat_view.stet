@@ -19,7 +19,7 @@ pub view MatView(edit game: Game) {
   live coverage = @puzzle.coverage(@board)
   live dragged = if @game.grip is some(held) and held.is_dragging { some(held.tile) } else { none }
 
-  <div class="mat" class.won={@coverage.is_win()} class.dragging={@dragged is not none}>
+  <div class="mat" class.dragging={@dragged is not none}>
     <svg class="ground" viewBox={paths.view_box(@mat)} aria-hidden="true">
       <Silhouette puzzle={@puzzle}/>
       <path class="grid" d={paths.grid(@mat)}/>

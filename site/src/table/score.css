@@ -17,10 +17,3 @@
 .bar span { background: var(--piece) }
 .bar span + span { box-shadow: inset 1px 0 var(--ink) }
 .area figcaption { width: fit-content; margin: 0.35rem auto 0; background: var(--paper); color: var(--muted-foreground); font-size: 0.82rem; text-align: center }
-
-@media (max-width: 46rem) and (orientation: portrait), (max-height: 39rem) {
-  .score div { display: flex; gap: 0.4rem; align-items: baseline; justify-content: center }
-  .score dt { white-space: nowrap }
-  .score dd { font-size: 1.4rem }
-  .area { order: 1 }
-}

@@ -23,17 +23,3 @@
 .bare svg { opacity: 0.3 }
 .bare :global(.face) { fill: none; stroke: currentColor }
 .bare b { font-weight: normal; color: var(--muted-foreground) }
-
-@media (max-width: 46rem) and (orientation: portrait), (max-height: 39rem) {
-  .pile { padding: 0.35rem 0.25rem 0.2rem; gap: 0.1rem }
-  .pile > svg { max-width: 3.6rem }
-  .mixed { grid-template-columns: repeat(6, minmax(0, 1fr)) }
-  .mixed .size { display: none }
-}
-
-/* Beside the mat in a small, wide window, each family has a column. */
-@media (width < 480px) and (orientation: landscape) {
-  .tray { grid-template: repeat(3, 1fr) / none; grid-auto-columns: minmax(0, 1fr); grid-auto-flow: column }
-  .pile { align-content: center }
-  .pile > svg { max-width: 2rem }
-}
