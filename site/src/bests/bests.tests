@@ -2,19 +2,16 @@ import json
 import random
 import test_tabs { BrowserTab, css, open_blank_tab, open_tab, role }
 import ../drawing/paths
-import ../hints/positions { best_known, game_with }
 import ../play/game { Game }
-import ../play/helpers { pieces }
 import ../play/layers { layers }
 import ../play/refusal { refusal }
 import ../play/snapshot { Snapshot }
 import ../rules/levels { Level }
 import ../rules/records { better_solution }
 import ../rules/solutions { par_solution }
-import ../table/helpers as table {
-  ask_for_hint, figures, lay_by_keys, open_game, press_keys, select_ducks_body, solve,
-  solve_by_keys, split_ducks_body, win_card,
-}
+import ../testing/games { best_known, game_with, pieces }
+import ../testing/players { lay_by_keys, select_ducks_body, solve, solve_by_keys, split_ducks_body }
+import ../testing/tabs { ask_for_hint, figures, open_game, press_keys, win_card }
 
 with test_tabs
 

@@ -1,5 +1,5 @@
 import page
-import ../hints/positions { best_known, game_with }
+import ../testing/games { best_known, game_with }
 import ./win_storage { read_all, save }
 
 fn rules_of(level: Level) -> ScoreRules { ScoreRules(level, level.puzzle()) }

@@ -1,13 +1,13 @@
 import random
 import ../play/command { Command }
 import ../play/game { Game }
-import ../play/helpers { pieces }
 import ../play/layers { layers }
 import ../play/snapshot { Snapshot }
 import ../rules/levels { Level }
 import ../rules/piece { Kind }
 import ../rules/solutions { par_solution }
-import ./positions { add_stray, best_known, game_with, lay_from_tray, with_hole }
+import ../testing/games { best_known, game_with, lay_from_tray, pieces }
+import ./positions { add_stray, with_hole }
 import ./supply { supply }
 
 fn ask(game: Game) -> Hint { hint_for(game.puzzle, game.board) }

@@ -1,9 +1,9 @@
-import ../play/helpers { pieces }
 import ../rules/family { Family }
 import ../rules/footprint { footprint }
 import ../rules/lattice { Point }
 import ../rules/levels { Level }
 import ../rules/piece { Scale }
+import ../testing/games { pieces }
 
 fn kinds_of(family: Family) -> List<Kind> { Scale.all.map(scale => Kind { family, scale }) }
 

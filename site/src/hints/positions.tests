@@ -1,15 +1,9 @@
-// Positions to ask for hints in.
+// Random positions to ask for hints in.
 import random
-import ../play/game { Game }
-import ../play/helpers { pieces }
 import ../rules/coverage { cells_under }
 import ../rules/family { Family }
-import ../rules/levels { Level }
 import ../rules/piece { Kind, Piece, Scale }
 import ../rules/puzzle { Puzzle }
-import ../rules/records { better_solution }
-import ../rules/solutions { par_solution }
-import ./supply { supply }
 
 pub fn area_in(pieces: [Piece], family: Family) -> Int {
   pieces.filter(piece => piece.kind.family == family).sum(piece => piece.kind.area())
@@ -44,27 +38,4 @@ pub fn add_stray(edit rng: random.Rng, puzzle: Puzzle, edit placed: List<Piece>)
       return placed.push(piece)
     }
   }
-}
-
-pub fn best_known(level: Level) -> List<Piece> {
-  pieces(better_solution(level) else par_solution(level))
-}
-
-// Lays a piece from the tray, after whatever splits and merges a hint would ask for.
-pub fn lay_from_tray(edit game: Game, piece: Piece) {
-  on_mat = game.board.placed().size
-  while supply(game.board, piece.kind) is some(step) {
-    game.select(game.top_of(step.pile()))
-    game.run(if step is :split(_) { :split } else { :merge })
-    expect game.outcome is :split(_) | :merged(_, 0)
-  }
-
-  game.lay(game.top_of(piece.kind) else panic("the tray can't supply it"), piece)
-  expect game.board.placed().size == on_mat + 1
-}
-
-pub fn game_with(level: Level, placed: [Piece]) -> Game {
-  var game = Game(level.puzzle())
-  for piece in placed { lay_from_tray(edit game, piece) }
-  game
 }

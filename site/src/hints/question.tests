@@ -1,14 +1,13 @@
 import ../play/command { Command }
 import ../play/game { Game }
 import ../play/grip { Pointer }
-import ../play/helpers { pieces }
 import ../play/layers { layers }
 import ../rules/lattice { Spot }
 import ../rules/levels { Level }
 import ../rules/piece { Kind, Scale }
 import ../rules/solutions { par_solution }
+import ../testing/games { game_with, lay_from_tray, pieces }
 import ./hint { hint_for }
-import ./positions { game_with, lay_from_tray }
 
 fn ask(edit game: Game) {
   game.run(:hint)

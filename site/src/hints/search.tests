@@ -1,7 +1,8 @@
 import random
 import ../rules/levels { Level }
 import ../rules/puzzle { Puzzle }
-import ./positions { add_stray, area_in, best_known, with_hole }
+import ../testing/games { best_known }
+import ./positions { add_stray, area_in, with_hole }
 
 // The score of what was found, which has to be a real win.
 fn score_of(puzzle: Puzzle, placed: [Piece], finding: Finding) -> Int? {

@@ -2,7 +2,7 @@ import ../drawing/pictures { frame }
 import ../rules/lattice { Point, Spot }
 import ../rules/levels { Level }
 import ../rules/piece { Scale }
-import ./helpers { pieces }
+import ../testing/games { pieces }
 
 fn play(level: Level, commands: [Command]) -> Game {
   var game = Game(level.puzzle())

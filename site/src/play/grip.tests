@@ -1,6 +1,5 @@
 import math { tau }
 import random
-import ../hints/positions { game_with }
 import ../rules/board { Board }
 import ../rules/family { Family }
 import ../rules/lattice { Point }
@@ -8,7 +7,7 @@ import ../rules/levels { Level }
 import ../rules/records { better_solution }
 import ../rules/solutions { par_solution }
 import ../rules/tile { Tile }
-import ./helpers { pieces }
+import ../testing/games { game_with, pieces }
 import ./refusal { refusal }
 import ./snapshot { Snapshot }
 

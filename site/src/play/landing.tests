@@ -1,4 +1,4 @@
-import ./helpers { pieces }
+import ../testing/games { pieces }
 
 test "a piece slides into a nearby hole that it fits, and otherwise snaps to the grid" {
   chair = pieces("chair S0@0,0")[0]

@@ -2,7 +2,7 @@ import ../rules/coverage { Coverage }
 import ../rules/family { Family }
 import ../rules/lattice { Point }
 import ../rules/piece { Scale }
-import ./helpers { pieces }
+import ../testing/games { pieces }
 
 // Eight medium pieces, with ids 2 to 9, of which the first few are placed.
 fn eight_mediums(placed: [Piece]) -> Board {

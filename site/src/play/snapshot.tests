@@ -1,6 +1,6 @@
 import ../rules/levels { Level }
+import ../testing/games { pieces }
 import ./command { Command }
-import ./helpers { pieces }
 
 fn on_mat(text: Str) -> Snapshot {
   Snapshot { tiles: pieces(text).map(piece => save(Tile { piece, is_placed: true })) }

@@ -1,7 +1,7 @@
 import test_tabs { css, open_tab }
 import ../drawing/paths { area_of }
-import ../play/helpers { pieces }
 import ../rules/solutions { par_solution }
+import ../testing/games { pieces }
 
 with test_tabs
 

@@ -1,14 +1,14 @@
 import json
 import test_tabs { BoundingBox, BrowserTab, css, open_blank_tab }
-import ../hints/positions { best_known, game_with }
-import ../play/helpers as play { pieces }
 import ../play/layers { layers }
 import ../play/snapshot { Snapshot }
 import ../rules/records { better_solution }
 import ../rules/solutions { par_solution }
-import ../table/helpers {
+import ../testing/games { best_known, game_with, pieces }
+import ../testing/players { solve_by_finger, solve_by_keys }
+import ../testing/tabs {
   ask_for_hint, coach, figures, open_game, open_on_phone, piles, press_keys, saved_pieces,
-  solve_by_finger, solve_by_keys, store_game, win_card,
+  store_game, win_card,
 }
 
 with test_tabs

@@ -1,10 +1,8 @@
 import test_tabs { BrowserTab, css, open_tab, role, wait }
-import ../hints/positions { best_known, game_with }
-import ../play/helpers { pieces }
 import ../rules/solutions { par_solution }
-import ./helpers as table {
-  ask_for_hint, carry, coach, figures, open_game, piles, press_keys, solve,
-}
+import ../testing/games { best_known, game_with, pieces }
+import ../testing/players { carry, solve }
+import ../testing/tabs { ask_for_hint, coach, figures, open_game, piles, press_keys }
 
 with test_tabs
 

@@ -1,10 +1,10 @@
 import test_tabs { BrowserTab, css, open_tab, wait }
-import ../hints/positions { game_with }
-import ../play/helpers as play { pieces }
 import ../rules/lattice { Point, Spot }
 import ../rules/solutions { par_solution }
-import ./helpers {
-  carry, coach, figures, open_game, open_on_phone, piles, press_keys, saved_pieces, store_game,
+import ../testing/games { game_with, pieces }
+import ../testing/players { carry }
+import ../testing/tabs {
+  coach, figures, open_game, open_on_phone, piles, press_keys, saved_pieces, store_game,
 }
 
 with test_tabs

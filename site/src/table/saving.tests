@@ -1,7 +1,7 @@
 import random
 import test_tabs { BrowserTab, css, open_blank_tab, open_tab, role }
 import ../rules/levels { Level }
-import ./helpers { figures, piles, press_keys }
+import ../testing/tabs { figures, piles, press_keys }
 
 with test_tabs
 

@@ -1,10 +1,9 @@
 import test_tabs { BrowserTab, css, open_tab, role }
 import ../drawing/paths { area_of }
-import ../hints/positions { game_with }
 import ../play/command { Command }
-import ../play/helpers as play { pieces }
+import ../testing/games { game_with, pieces }
+import ../testing/tabs { coach, figures, open_game, piles, press_keys, saved_pieces }
 import ./commands
-import ./helpers { coach, figures, open_game, piles, press_keys, saved_pieces }
 
 with test_tabs
 

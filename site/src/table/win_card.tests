@@ -1,11 +1,9 @@
 import test_tabs { css, open_tab }
-import ../hints/positions { game_with }
-import ../play/helpers as play { pieces }
 import ../rules/records { better_solution }
 import ../rules/solutions { par_solution }
-import ./helpers {
-  coach, expect_drawn, figures, open_game, solve, solve_by_keys, split_ducks_body, win_card,
-}
+import ../testing/games { game_with, pieces }
+import ../testing/players { solve, solve_by_keys, split_ducks_body }
+import ../testing/tabs { coach, expect_drawn, figures, open_game, win_card }
 
 with test_tabs
 

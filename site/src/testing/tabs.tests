@@ -1,0 +1,68 @@
+// Opens the page for tests, and reads back what it shows and saves.
+import json
+import test_tabs { BrowserTab, becomes_true, css, open_blank_tab, wait }
+import ../play/game { Game }
+import ../play/snapshot { Snapshot }
+import ../rules/levels { Level }
+import ../rules/piece { Piece }
+import ./games { pieces }
+
+// Splits, par and bare cells.
+pub fn figures(tab: BrowserTab) -> List<Text> { tab.texts(css(".score dd")) }
+
+pub fn piles(tab: BrowserTab) -> Text { tab.texts(css(".pile b")).join(" ") }
+
+pub fn coach(tab: BrowserTab) -> Text { tab.texts(css(".coach")).join("") }
+
+pub fn win_card(tab: BrowserTab) -> List<Text> { tab.texts(css(".win :is(h2, p)")) }
+
+pub fn press_keys(tab: BrowserTab, keys: Str) {
+  for key in keys.words() { tab.press(key) }
+}
+
+pub fn ask_for_hint(tab: BrowserTab) {
+  tab.press("h")
+  expect becomes_true(2s, () => tab.count(css(".marks")) == 1)
+}
+
+pub fn open_on_phone(address: Str, width: Int, height: Int) -> BrowserTab {
+  tab = open_blank_tab()
+  tab.add_touch_screen()
+  tab.resize(width, height)
+  tab.visit(address)
+  tab
+}
+
+pub fn store_game(tab: BrowserTab, level: Level, game: Game) {
+  tab.store(:local, "board.{level.name}", json.encode(Snapshot(game.board)))
+}
+
+// The pieces on the mat, as the page has saved them.
+pub fn saved_pieces(tab: BrowserTab, level: Level) -> List<Piece> {
+  text = tab.stored(:local, "board.{level.name}") else panic("nothing is saved")
+  game = json.decode<Snapshot>(text).resume(level.puzzle()) else panic("it can't be resumed")
+  game.board.placed()
+}
+
+pub fn open_game(level: Level, game: Game) -> BrowserTab {
+  tab = open_blank_tab()
+  store_game(tab, level, game)
+  tab.visit("/play/{level.name}")
+  tab
+}
+
+// Points at both ends of each piece, and expects that the browser has drawn one of its kind there.
+pub fn expect_drawn(tab: BrowserTab, solution: Str) {
+  tab.set_reduced_motion(true)
+  wait(1s)
+  for piece in pieces(solution) {
+    cells = piece.cells().sorted_by(cell => (cell.x, cell.y))
+    for cell in [cells[0], cells[cells.size - 1]] {
+      spot = piece.lattice().center(cell)
+      tab.point_at(css("#mat"), spot.x, spot.y)
+      expect tab.count(
+        css(".placed:hover .family-{piece.kind.family.name}.scale-{piece.kind.scale.name}")
+      ) == 1
+    }
+  }
+}
