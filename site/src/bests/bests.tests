@@ -1,17 +1,15 @@
-import json
 import random
 import test_tabs { BrowserTab, css, open_blank_tab, open_tab, role }
 import ../drawing/paths
 import ../play/game { Game }
 import ../play/layers { layers }
 import ../play/refusal { refusal }
-import ../play/snapshot { Snapshot }
 import ../rules/levels { Level }
 import ../rules/records { better_solution }
 import ../rules/solutions { par_solution }
-import ../testing/games { best_known, game_with, pieces }
+import ../testing/games { best_known, game_with, pieces, saved_text, won_board }
 import ../testing/players { lay_by_keys, select_ducks_body, solve, solve_by_keys, split_ducks_body }
-import ../testing/tabs { ask_for_hint, figures, open_game, press_keys, win_card }
+import ../testing/tabs { ask_for_hint, figures, open_game, press_keys, store_board, win_card }
 
 with test_tabs
 
@@ -125,23 +123,14 @@ test "wins in two tabs both outlast them" {
   expect totals(tab) == ["2 of 16 filled, 1 under par"]
 }
 
-fn won_board(level: Level) -> Text {
-  json.encode(Snapshot(game_with(level, best_known(level)).board))
-}
-
-// A browser that has only this board, as the page left it before it kept bests.
-fn left_with(level: Level, board: Str) -> BrowserTab {
-  tab = open_blank_tab()
-  tab.store(:local, "board.{level.name}", board)
-  tab
-}
-
 test "a board that was left won counts, whether the first screen or its level is opened first" {
-  tab = left_with(:sailboat, won_board(:sailboat))
+  // The page left just this before it kept bests.
+  (tab, won) = (open_blank_tab(), saved_text(won_board(:sailboat)))
+  store_board(tab, :sailboat, won)
   if each(true, false) {
     tab.visit("/")
     expect standing(tab, :sailboat) == ["Par 4 · Best 3", "under par"]
-    expect tab.stored(:local, "board.sailboat") == won_board(:sailboat)
+    expect tab.stored(:local, "board.sailboat") == won
   }
 
   tab.visit("/play/sailboat")
@@ -153,21 +142,23 @@ test "a board that was left won counts, whether the first screen or its level is
 
 test "a tab that still has the old page can win, and its Start over loses nothing" {
   tab = open_tab("/")
-  tab.store(:local, "board.duck", won_board(:duck))
+  store_board(tab, :duck, saved_text(won_board(:duck)))
   expect standing(tab, :duck) == ["Par 3 · Best 3", "on par"]
-  tab.store(:local, "board.duck", json.encode(Snapshot(Level.duck.puzzle().start())))
+  store_board(tab, :duck, saved_text(Level.duck.puzzle().start()))
   tab.reload()
   expect standing(tab, :duck) == ["Par 3 · Best 3", "on par"]
 }
 
 test "a saved board that isn't a win gives no best, and the first screen leaves it alone" {
+  won = saved_text(won_board(:duck))
   board = each(
     "nonsense",
-    won_board(:heart),
-    won_board(:duck).replace("medium", "small"),
-    won_board(:duck).replace("\"x\":12", "\"x\":11"),
+    saved_text(won_board(:heart)),
+    won.replace("medium", "small"),
+    won.replace("\"x\":12", "\"x\":11"),
   )
-  tab = left_with(:duck, board)
+  tab = open_blank_tab()
+  store_board(tab, :duck, board)
   tab.visit("/")
   expect standing(tab, :duck) == ["Par 3"] and totals(tab) == [] and tab.count(role(:alert)) == 0
   expect tab.stored_keys(:local) == ["board.duck"] and tab.stored(:local, "board.duck") == board
@@ -214,7 +205,8 @@ test "on every level, a saved number shows just when a win is known to take that
   for splits in 0..=36 {
     // A board that's won in some other score, or on another level, vouches for nothing.
     for level in Level.all {
-      text = ["", "nonsense", won_board(if splits % 2 == 0 { level } else { :duck })][splits % 3]
+      won = saved_text(won_board(if splits % 2 == 0 { level } else { :duck }))
+      text = ["", "nonsense", won][splits % 3]
       tab.store(:local, "best.{level.name}.{splits}", text, is_heard: false)
       tab.store(:local, "best.{level.name}.{splits - 1}", none, is_heard: false)
     }
@@ -229,7 +221,7 @@ test "on every level, a saved number shows just when a win is known to take that
 test "sixteen boards that were left won all count" {
   set_time_limit(120s)
   tab = open_blank_tab()
-  for level in Level.all { tab.store(:local, "board.{level.name}", won_board(level)) }
+  for level in Level.all { store_board(tab, level, saved_text(won_board(level))) }
   tab.visit("/")
   expect totals(tab) == ["16 of 16 filled, 13 under par"]
   expect standing(tab, :hand_of_hands) == ["Par 25 · Best 24", "under par"]
@@ -237,7 +229,7 @@ test "sixteen boards that were left won all count" {
 
 test "keeping a best costs Undo and Redo no step" {
   var game = game_with(:sailboat, pieces(par_solution(:sailboat)))
-  won = json.encode(Snapshot(game.board))
+  won = saved_text(game.board)
   game.select(layers(game)[0])
   game.run(:right)
   tab = open_game(:sailboat, game)

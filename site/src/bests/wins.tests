@@ -1,10 +1,8 @@
 import page
-import ../testing/games { best_known, game_with }
+import ../testing/games { saved_text, won_board }
 import ./win_storage { read_all, save }
 
 fn rules_of(level: Level) -> ScoreRules { ScoreRules(level, level.puzzle()) }
-
-fn best_board(level: Level) -> Snapshot { Snapshot(game_with(level, best_known(level)).board) }
 
 // A level as it would be if nobody had yet found a way under par.
 fn unbeaten(level: Level) -> ScoreRules {
@@ -35,7 +33,7 @@ test "scores are compared as numbers, and other keys are passed over" {
 
 test "a win that doesn't beat the record is saved as a bare key" {
   level = each(Level.all)
-  expect rules_of(level).entry_for(best_board(level))
+  expect rules_of(level).entry_for(Snapshot(won_board(level)))
     == Entry { key: "best.{level.name}.{level.record}" }
 }
 
@@ -44,23 +42,23 @@ test "a win that beats every known solution counts and lasts, though its bare nu
   level = each(Level.all)
   rules = unbeaten(level)
   if rules.record == level.record { return }
-  entry = rules.entry_for(best_board(level)) else panic("it's won")
+  entry = rules.entry_for(Snapshot(won_board(level))) else panic("it's won")
   expect entry.key == "best.{level.name}.{level.record}"
   expect save(Entry { key: entry.key }) and rules.best_in(read_all()) is none
   expect save(entry) and rules.best_in(read_all()) == level.record
 }
 
 test "a board vouches only for its own score, on its own level, and only if it wins" {
-  won = json.encode(best_board(:heart))
+  won = saved_text(won_board(:heart))
   entry = each(
     Entry { key: "best.heart.6", text: won },
     Entry { key: "best.heart.8", text: won },
-    Entry { key: "best.heart.7", text: json.encode(best_board(:cat)) },
+    Entry { key: "best.heart.7", text: saved_text(won_board(:cat)) },
     Entry { key: "best.heart.7", text: won.replace("\"x\":16", "\"x\":15") },
     Entry { key: "best.heart.7", text: won.replace("medium", "small") },
     Entry { key: "best.heart.7", text: won[..won.size - 1] },
     Entry { key: "best.heart.7", text: "[".repeat(100_000) },
-    Entry { key: "best.heart.0", text: json.encode(Snapshot(Level.heart.puzzle().start())) },
+    Entry { key: "best.heart.0", text: saved_text(Level.heart.puzzle().start()) },
     Entry { key: "best.heart.0", text: "\{\"tiles\":[]}" },
   )
   expect unbeaten(:heart).best_in([entry]) is none

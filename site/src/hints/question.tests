@@ -6,7 +6,7 @@ import ../rules/lattice { Spot }
 import ../rules/levels { Level }
 import ../rules/piece { Kind, Scale }
 import ../rules/solutions { par_solution }
-import ../testing/games { game_with, lay_from_tray, pieces }
+import ../testing/games { game_with, lay_from_tray, pieces, run_all }
 import ./hint { hint_for }
 
 fn ask(edit game: Game) {
@@ -19,10 +19,6 @@ fn asked_on_duck(placed: Str) -> Game {
   game.select(none)
   ask(edit game)
   game
-}
-
-fn run_all(edit game: Game, commands: [Command]) {
-  for command in commands { game.run(command) }
 }
 
 fn has_outline(game: Game) -> Bool { game.hint() is some(:lay(_, _)) }

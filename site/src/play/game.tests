@@ -2,13 +2,7 @@ import ../drawing/pictures { frame }
 import ../rules/lattice { Point, Spot }
 import ../rules/levels { Level }
 import ../rules/piece { Scale }
-import ../testing/games { pieces }
-
-fn play(level: Level, commands: [Command]) -> Game {
-  var game = Game(level.puzzle())
-  for command in commands { game.run(command) }
-  game
-}
+import ../testing/games { pieces, play }
 
 test "a refused command says why, and changes nothing" {
   expect play(:duck, [:split]).outcome == :refused(:nothing_selected)

@@ -7,7 +7,7 @@ import ../rules/levels { Level }
 import ../rules/records { better_solution }
 import ../rules/solutions { par_solution }
 import ../rules/tile { Tile }
-import ../testing/games { game_with, pieces }
+import ../testing/games { game_with, pieces, piles_to_split, play }
 import ./refusal { refusal }
 import ./snapshot { Snapshot }
 
@@ -17,9 +17,8 @@ fn middle_of(piece: Piece) -> Spot { piece.lattice().spot(piece.pivot()) }
 
 // Splits what it has to, and drags a piece from the tray to its place, turning it on the way.
 fn drag_into_place(edit game: Game, piece: Piece) {
-  while game.top_of(piece.kind) is none {
-    medium = game.top_of(Kind { ..piece.kind, scale: :medium })
-    game.select(medium else game.top_of(Kind { ..piece.kind, scale: :large }))
+  for pile in piles_to_split(piece.kind, kind => game.top_of(kind) is not none) {
+    game.select(game.top_of(pile))
     expect refusal(game, :split) is none
     game.run(:split)
   }
@@ -74,8 +73,7 @@ test "a press takes the smallest piece under it, or one that it just misses, or 
 
 // A game with one piece on the mat, which is selected.
 fn with_one_laid(level: Level) -> (Game, Piece) {
-  var game = Game(level.puzzle())
-  for command in [Command.select_next, :place] { game.run(command) }
+  game = play(level, [:select_next, :place])
   piece = game.board.placed()[0]
   (game, piece)
 }

@@ -1,14 +1,12 @@
-import json
 import test_tabs { BoundingBox, BrowserTab, css, open_blank_tab }
 import ../play/layers { layers }
-import ../play/snapshot { Snapshot }
 import ../rules/records { better_solution }
 import ../rules/solutions { par_solution }
-import ../testing/games { best_known, game_with, pieces }
+import ../testing/games { best_known, game_with, pieces, saved_text }
 import ../testing/players { solve_by_finger, solve_by_keys }
 import ../testing/tabs {
   ask_for_hint, coach, figures, open_game, open_on_phone, piles, press_keys, saved_pieces,
-  store_game, win_card,
+  store_board, win_card,
 }
 
 with test_tabs
@@ -65,11 +63,7 @@ test "nor are the Hint button and a hint's longest words" {
   )
   tab = open_blank_tab()
   if is_touch { tab.add_touch_screen() }
-  tab.store(
-    :local,
-    "board.{level.name}",
-    json.encode(Snapshot(game_with(level, pieces(placed)).board)),
-  )
+  store_board(tab, level, saved_text(game_with(level, pieces(placed)).board))
   tab.visit("/play/{level.name}")
   ask_for_hint(tab)
   expect coach(tab).starts_with(words)
@@ -79,7 +73,7 @@ test "nor are the Hint button and a hint's longest words" {
 test "nor is the tallest win card" {
   set_time_limit(120s)
   tab = open_on_phone("/play/whirlwind", 390, 800)
-  tab.store(:local, "board.whirlwind", json.encode(Snapshot(Level.whirlwind.puzzle().solved)))
+  store_board(tab, :whirlwind, saved_text(Level.whirlwind.puzzle().solved))
   expect tab.is_visible("There's a way with fewer.")
   expect_to_fit_any_window(tab, "h1, #mat, .score, .win")
 }
@@ -102,7 +96,7 @@ test "a card that names the best fits wherever it would without" {
   }
 
   tab = open_on_phone("/play/{level.name}", 320, 545)
-  tab.store(:local, "board.{level.name}", json.encode(Snapshot(game.board)))
+  store_board(tab, level, saved_text(game.board))
   without = tab.bounding_box(css(".win"))
   expect win_card(tab)[0] == heading and tab.count(css(".best")) == 0
   tab.store(:local, "best.{level.name}.{best}", "")
@@ -157,7 +151,7 @@ test "in the roomier of the small windows, nothing has to be scrolled to" {
 
 test "nor does the tallest win card, in those windows" {
   tab = open_on_phone("/play/pyramid", 390, 800)
-  store_game(tab, :pyramid, game_with(:pyramid, pieces(par_solution(:pyramid))))
+  store_board(tab, :pyramid, saved_text(game_with(:pyramid, pieces(par_solution(:pyramid))).board))
   for (width, height) in [(400, 340), (412, 400), (479, 470), (480, 320), (500, 480), (640, 300)] {
     tab.resize(width, height)
     expect_laid_out(tab, "h1, #mat, .score, .win", width, height)

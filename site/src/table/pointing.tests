@@ -1,10 +1,10 @@
 import test_tabs { BrowserTab, css, open_tab, wait }
 import ../rules/lattice { Point, Spot }
 import ../rules/solutions { par_solution }
-import ../testing/games { game_with, pieces }
+import ../testing/games { game_with, pieces, saved_text }
 import ../testing/players { carry }
 import ../testing/tabs {
-  coach, figures, open_game, open_on_phone, piles, press_keys, saved_pieces, store_game,
+  coach, figures, open_game, open_on_phone, piles, press_keys, saved_pieces, store_board,
 }
 
 with test_tabs
@@ -138,7 +138,7 @@ test "on a small phone, a drag of one cell moves a piece, and a wobble of 3 pixe
   mitten = pieces("mitten L0@15,18")[0]
   game = game_with(:hand_of_hands, [mitten])
   tab = open_on_phone("/play/hand_of_hands", 375, 553)
-  store_game(tab, :hand_of_hands, game)
+  store_board(tab, :hand_of_hands, saved_text(game.board))
   for x in [17.0, 18.0] { swipe(tab, Spot { x, y: 26.0 }, 1.0) }
   moved = mitten.moved(Point { x: 2 })
   expect saved_pieces(tab, :hand_of_hands) == [moved] and coach(tab).starts_with("That fits.")

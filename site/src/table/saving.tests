@@ -1,7 +1,7 @@
 import random
 import test_tabs { BrowserTab, css, open_blank_tab, open_tab, role }
 import ../rules/levels { Level }
-import ../testing/tabs { figures, piles, press_keys }
+import ../testing/tabs { figures, piles, press_keys, store_board }
 
 with test_tabs
 
@@ -95,20 +95,16 @@ const split_duck = """
   \{"family":"chair","scale":"medium","turns":3,"is_flipped":false,"x":4,"y":8,"is_placed":false}]}
   """
 
-fn duck_saved_as(text: Str) -> BrowserTab {
-  tab = open_blank_tab()
-  tab.store(:local, "board.duck", text)
-  tab.visit("/play/duck")
-  tab
-}
-
 test "a saved game is read back" {
-  expect figures(duck_saved_as(split_duck)) == ["1", "3", "36"]
+  tab = open_blank_tab()
+  store_board(tab, :duck, split_duck)
+  tab.visit("/play/duck")
+  expect figures(tab) == ["1", "3", "36"]
 }
 
 test "a tab that missed another's moves doesn't save over them" {
   tab = open_tab("/play/duck")
-  tab.store(:local, "board.duck", split_duck, is_heard: false)
+  store_board(tab, :duck, split_duck, is_heard: false)
   press_keys(tab, "n p")
   expect figures(tab) == ["1", "3", "36"]
   tab.reload()
@@ -117,7 +113,9 @@ test "a tab that missed another's moves doesn't save over them" {
 
 test "what can't be resumed is put aside, and the level starts afresh" {
   text = each("nonsense", split_duck.replace("large", "small"), split_duck.replace("4,", "4e99,"))
-  tab = duck_saved_as(text)
+  tab = open_blank_tab()
+  store_board(tab, :duck, text)
+  tab.visit("/play/duck")
   expect figures(tab) == ["0", "3", "96"]
   press_keys(tab, "n s")
   tab.reload()

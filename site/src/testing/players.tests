@@ -4,11 +4,43 @@ import ../drawing/paths
 import ../play/command { Command }
 import ../play/game { Game }
 import ../rules/levels { Level }
-import ../rules/piece { Kind, Piece, larger }
-import ./games { pieces }
+import ../rules/piece { Kind, Piece }
+import ./games { pieces, piles_to_split }
 
 fn pile_of(kind: Kind) -> Text {
   css(".pile[aria-label*='{kind.scale.name} {kind.family.name}']")
+}
+
+type Control = keys | finger
+
+// A finger doesn't tap a pile that's selected, since that would turn it.
+fn select_pile(tab: BrowserTab, kind: Kind, control: Control) {
+  match control {
+    :keys => tab.press_in(pile_of(kind), "enter")
+    :finger => if tab.attribute(pile_of(kind), "aria-pressed") != "true" { tab.tap(pile_of(kind)) }
+  }
+}
+
+// Splits bigger pieces until there's one of this kind in the tray, and returns the piles it split.
+fn stock_up(tab: BrowserTab, kind: Kind, control: Control) -> List<Kind> {
+  piles = piles_to_split(kind, pile => not tab.name_of(pile_of(pile)).starts_with("0"))
+  for pile in piles {
+    select_pile(tab, pile, control)
+    if control == :keys { tab.press("s") } else { tab.tap("Split") }
+  }
+
+  piles
+}
+
+// Selects a piece from the tray, on the page and in a game that's played beside it.
+fn choose(tab: BrowserTab, edit game: Game, kind: Kind, control: Control) {
+  for pile in stock_up(tab, kind, control) {
+    game.select(game.top_of(pile))
+    game.run(:split)
+  }
+
+  select_pile(tab, kind, control)
+  game.select(game.top_of(kind) else panic("the page has a piece that the game doesn't"))
 }
 
 // Picks up the top of a pile, and holds it over a spot on the mat.
@@ -18,22 +50,10 @@ pub fn carry(tab: BrowserTab, pile: Str, x: F64, y: F64) {
   tab.point_at(css("#mat"), x, y)
 }
 
-fn parent_of(kind: Kind) -> Kind {
-  Kind { ..kind, scale: larger(kind.scale) else panic("there's nothing left to split") }
-}
-
-// Splits bigger pieces until there's one of this kind in the tray.
-fn stock_up(tab: BrowserTab, kind: Kind) {
-  if not tab.name_of(pile_of(kind)).starts_with("0") { return }
-  stock_up(tab, parent_of(kind))
-  tab.press_in(pile_of(parent_of(kind)), "enter")
-  tab.press("s")
-}
-
 // Plays a solution by the tray, the keys and the mouse.
 pub fn solve(tab: BrowserTab, solution: Str) {
   for piece in pieces(solution) {
-    stock_up(tab, piece.kind)
+    _ = stock_up(tab, piece.kind, :keys)
     spot = piece.lattice().spot(piece.pivot())
     carry(tab, pile_of(piece.kind), spot.x, spot.y)
     turns = "r ".repeat(piece.lattice().turns - 1)
@@ -83,7 +103,7 @@ pub fn solve_by_keys(tab: BrowserTab, level: Level, solution: Str) {
 }
 
 pub fn lay_by_keys(tab: BrowserTab, edit game: Game, wanted: Piece) {
-  choose(tab, edit game, wanted.kind)
+  choose(tab, edit game, wanted.kind, :keys)
   tab.press("p")
   game.run(:place)
   while game.selected_tile() is some(tile)
@@ -93,23 +113,11 @@ pub fn lay_by_keys(tab: BrowserTab, edit game: Game, wanted: Piece) {
   }
 }
 
-// Selects a piece from the tray, after splitting a bigger one if there's none.
-fn choose(tab: BrowserTab, edit game: Game, kind: Kind) {
-  if game.top_of(kind) is none {
-    choose(tab, edit game, parent_of(kind))
-    tab.press("s")
-    game.run(:split)
-  }
-
-  tab.press_in(pile_of(kind), "enter")
-  game.select(game.top_of(kind))
-}
-
 // Plays a solution that needs no flips by the buttons, and by a finger's drags from the tray.
 pub fn solve_by_finger(tab: BrowserTab, level: Level, solution: Str) {
   var game = Game(level.puzzle())
   for wanted in pieces(solution) {
-    tap_pile(tab, edit game, wanted.kind)
+    choose(tab, edit game, wanted.kind, :finger)
     while game.selected_tile()?.piece.facing != wanted.facing {
       tab.tap("Turn")
       game.run(:turn)
@@ -123,16 +131,4 @@ pub fn solve_by_finger(tab: BrowserTab, level: Level, solution: Str) {
     tab.finger_up()
     game.lay(game.selected else panic("it was tapped"), wanted)
   }
-}
-
-// As `choose` does, by finger. A pile that's selected isn't tapped, since that would turn it.
-fn tap_pile(tab: BrowserTab, edit game: Game, kind: Kind) {
-  if game.top_of(kind) is none {
-    tap_pile(tab, edit game, parent_of(kind))
-    tab.tap("Split")
-    game.run(:split)
-  }
-
-  if game.selected != game.top_of(kind) { tab.tap(pile_of(kind)) }
-  game.select(game.top_of(kind))
 }

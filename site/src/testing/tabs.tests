@@ -5,7 +5,7 @@ import ../play/game { Game }
 import ../play/snapshot { Snapshot }
 import ../rules/levels { Level }
 import ../rules/piece { Piece }
-import ./games { pieces }
+import ./games { pieces, saved_text }
 
 // Splits, par and bare cells.
 pub fn figures(tab: BrowserTab) -> List<Text> { tab.texts(css(".score dd")) }
@@ -33,8 +33,9 @@ pub fn open_on_phone(address: Str, width: Int, height: Int) -> BrowserTab {
   tab
 }
 
-pub fn store_game(tab: BrowserTab, level: Level, game: Game) {
-  tab.store(:local, "board.{level.name}", json.encode(Snapshot(game.board)))
+// Saves a level's board, as another tab would. The text needn't be that of a real one.
+pub fn store_board(tab: BrowserTab, level: Level, text: Str, is_heard: Bool = true) {
+  tab.store(:local, "board.{level.name}", text, is_heard: is_heard)
 }
 
 // The pieces on the mat, as the page has saved them.
@@ -46,7 +47,7 @@ pub fn saved_pieces(tab: BrowserTab, level: Level) -> List<Piece> {
 
 pub fn open_game(level: Level, game: Game) -> BrowserTab {
   tab = open_blank_tab()
-  store_game(tab, level, game)
+  store_board(tab, level, saved_text(game.board))
   tab.visit("/play/{level.name}")
   tab
 }
