@@ -27,7 +27,7 @@ test "there's nothing to start over from, once the pieces are back as they were 
   expect game.outcome == :refused(:nothing_to_do) and refusal(game, :redo) is none
 }
 
-test "nor once a chair has been flipped, and turned until it looks as it was dealt" {
+test "there's nothing to start over from, once a flipped chair is turned to look as it was dealt" {
   game = play(:duck, [:select_next, :flip, :turn, :turn, :undo, :start_over])
   expect game.outcome == :refused(:nothing_to_do) and refusal(game, :redo) is none
 }

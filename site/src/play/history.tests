@@ -39,6 +39,6 @@ fn agrees_with_library(steps: [Step]) -> Bool {
 
 test "a history does what extra/undo does" (steps: List<Step>) { expect agrees_with_library(steps) }
 
-test "it remembers as many steps, too" {
+test "a history remembers as many steps as extra/undo does" {
   expect agrees_with_library(Step.all.flat_map(step => List.filled(1005, step)))
 }

@@ -21,7 +21,7 @@ test "four that make a bigger one join where they lie, however they make it" {
   expect plan_merge(board, each(2..6)) == Merger { ids: [2, 3, 4, 5], result: whole }
 }
 
-test "otherwise partners come from the tray first, and then from nearby" {
+test "if four can't join in place, partners come from the tray first, and then from nearby" {
   merger = plan_merge(boots("M0@0,0 M0@50,0 M0@10,0 M0@40,0 M0@30,0 M0@20,0"), 2)
   expect merger?.ids.sorted() == [2, 4, 8, 9] and merger?.result.is_placed == false
 }

@@ -8,7 +8,7 @@
  *   Squeezed  Compact, in a wide window of under 540 pixels: the column gives up width to the mat.
  *   Tiny      Compact, in one that's narrower still: only the tray stays beside the mat.
  *
- * Where two of those apply, the later one wins. screens/level.tests tries each.
+ * Where two of those apply, the later one wins. screens/layout.tests tries each.
  */
 
 /* Roomy. The mat is as large a square as the window has room for, and never under --least-mat. */

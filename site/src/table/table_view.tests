@@ -186,7 +186,7 @@ test "a flip that leaves a boat as it was costs neither Undo nor Redo a step" {
   expect tab.count(css(".placed")) == 0 and dimmed(tab).starts_with("Undo")
 }
 
-test "nor does one in the tray, but a flip that changes the boat's cells is a step" {
+test "flipping a boat in the tray is no step to undo, but a flip that changes its cells is one" {
   tab = open_tab("/play/star")
   press_keys(tab, "n f")
   expect dimmed(tab).starts_with("Undo")

@@ -67,3 +67,14 @@ pub fn expect_drawn(tab: BrowserTab, solution: Str) {
     }
   }
 }
+
+// Expects each of these parts to be wholly in the window, and clear of the others.
+pub fn expect_laid_out(tab: BrowserTab, parts: Str, width: Int, height: Int) {
+  expect not tab.overflows_horizontally(css("html"))
+  boxes = tab.bounding_boxes(css(parts))
+  for i, box in boxes {
+    expect box.x >= 0.0 and box.x + box.width <= F64(width)
+    expect box.y >= 0.0 and box.y + box.height <= F64(height)
+    expect not boxes[..i].any(other => other.overlaps(box))
+  }
+}
