@@ -54,37 +54,18 @@ test "text can be read on the page and its panels, in the light and in the dark"
   expect contrast(color_of(".golden", "color", scheme), golden) >= for_text
 }
 
-// What the score's words are seen against, where something of this color lies under them.
-fn behind_score(under: Color, scheme: Scheme) -> Color {
-  backing = ".score :is(dt, dd)"
-  if score_sheet.contains("\n{backing} \{") {
-    color_of(backing, "background", scheme)
-  } else {
-    under
-  }
-}
-
-test "Par can be read over a large chair" {
-  scheme = each(Scheme.all)
-  behind = behind_score(color_of(".family-chair", "--large", scheme), scheme)
-  expect contrast(color_for(:muted_foreground, scheme), behind) >= for_text
-}
-
 test "every part of the score can be read over any piece, the mat and the stripes" {
   scheme = each(Scheme.all)
-  fills = Family.all.flat_map(family => {
-    Scale.all.map(scale => color_of(".family-{family.name}", "--{scale.name}", scheme))
-  })
 
-  inks = [
+  // Each word has a backing that hides whatever lies under it.
+  backing = color_of(".score :is(dt, dd)", "background", scheme)
+  expect backing.alpha() == 255
+  for ink in [
     color_for(:foreground, scheme),
     color_for(:muted_foreground, scheme),
     color_of(".score .over", "color", scheme),
-  ]
-  for under in fills + ["var(--ink)", "var(--mat)", "#4a0410"].map(it => resolve(it, scheme)) {
-    for ink in inks {
-      expect contrast(ink, behind_score(under, scheme)) >= for_text
-    }
+  ] {
+    expect contrast(ink, backing) >= for_text
   }
 }
 
@@ -93,7 +74,7 @@ test "a best and its marks can be read on the first screen" {
   expect contrast(color_of(".trophy", "color", scheme), color_of("body", "background", scheme))
     >= for_text
 
-  // The test above covers these two.
+  // These two are among the colors of "text can be read on the page and its panels".
   expect declared(".best", "color") == "var(--foreground)"
   expect declared(".tick", "color") == "var(--primary-text)"
 }
