@@ -1,6 +1,5 @@
 import random
 import test_tabs { BrowserTab, css, open_blank_tab, open_tab, role }
-import ../drawing/paths
 import ../play/game { Game }
 import ../play/layers { layers }
 import ../play/refusal { refusal }
@@ -9,7 +8,7 @@ import ../rules/records { better_solution }
 import ../rules/solutions { par_solution }
 import ../testing/games { best_known, game_with, pieces, saved_text, won_board }
 import ../testing/players { lay_by_keys, select_ducks_body, solve, solve_by_keys, split_ducks_body }
-import ../testing/tabs { ask_for_hint, figures, open_game, press_keys, store_board, win_card }
+import ../testing/tabs { ask_for_outline, figures, open_game, press_keys, store_board, win_card }
 
 with test_tabs
 
@@ -80,12 +79,7 @@ test "a first screen in another tab keeps up as a best improves" {
 // Lays each piece that a hint outlines, on a level that's as it was dealt.
 fn follow_hints(tab: BrowserTab, level: Level) {
   var game = Game(level.puzzle())
-  while game.score() is none {
-    ask_for_hint(tab)
-    outline = tab.attribute(css(".outlined path.line"), "d")
-    outlined = pieces(par_solution(level)).first_where(piece => paths.outline(piece) == outline)
-    lay_by_keys(tab, edit game, outlined else panic("it isn't one of par's"))
-  }
+  while game.score() is none { lay_by_keys(tab, edit game, ask_for_outline(tab, level)) }
 }
 
 test "a win by hints counts, a better one outlasts Undo, and par's card then names it" {

@@ -1,8 +1,10 @@
 import test_tabs { BrowserTab, css, open_tab, role, wait }
 import ../rules/solutions { par_solution }
 import ../testing/games { best_known, game_with, pieces }
-import ../testing/players { carry, solve }
-import ../testing/tabs { ask_for_hint, coach, figures, open_game, piles, press_keys }
+import ../testing/players { carry, lay_by_mouse }
+import ../testing/tabs {
+  ask_for_hint, ask_for_outline, coach, figures, open_game, piles, press_keys,
+}
 
 with test_tabs
 
@@ -161,12 +163,6 @@ test "after a win, Hint is dimmed and says why" {
 test "a player who fills each outline is right on par" {
   set_time_limit(120s)
   tab = open_tab("/play/duck")
-  known = par_solution(:duck).words().list()[1..].map(word => "chair {word}")
-  for _ in known {
-    ask_for_hint(tab)
-    outlined = known.first_where(piece => outlines(piece) == drawn(tab, "outlined"))
-    solve(tab, outlined else panic("it isn't one of par's"))
-  }
-
+  for _ in pieces(par_solution(:duck)) { lay_by_mouse(tab, ask_for_outline(tab, :duck)) }
   expect tab.is_visible("Right on par")
 }

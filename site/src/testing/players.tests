@@ -52,18 +52,20 @@ pub fn carry(tab: BrowserTab, pile: Str, x: F64, y: F64) {
 
 // Plays a solution by the tray, the keys and the mouse.
 pub fn solve(tab: BrowserTab, solution: Str) {
-  for piece in pieces(solution) {
-    _ = stock_up(tab, piece.kind, :keys)
-    spot = piece.lattice().spot(piece.pivot())
-    carry(tab, pile_of(piece.kind), spot.x, spot.y)
-    turns = "r ".repeat(piece.lattice().turns - 1)
-    for key in "{turns} f {turns}".words() {
-      if tab.attribute(css(".shadow"), "d") == paths.outline(piece) { break }
-      tab.press(key)
-    }
+  for piece in pieces(solution) { lay_by_mouse(tab, piece) }
+}
 
-    tab.pointer_up()
+pub fn lay_by_mouse(tab: BrowserTab, piece: Piece) {
+  _ = stock_up(tab, piece.kind, :keys)
+  spot = piece.lattice().spot(piece.pivot())
+  carry(tab, pile_of(piece.kind), spot.x, spot.y)
+  turns = "r ".repeat(piece.lattice().turns - 1)
+  for key in "{turns} f {turns}".words() {
+    if tab.attribute(css(".shadow"), "d") == paths.outline(piece) { break }
+    tab.press(key)
   }
+
+  tab.pointer_up()
 }
 
 // Selects the large chair of Duck's solution, and splits it where it lies.

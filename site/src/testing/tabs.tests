@@ -1,10 +1,12 @@
 // Opens the page for tests, and reads back what it shows and saves.
 import json
 import test_tabs { BrowserTab, becomes_true, css, open_blank_tab, wait }
+import ../drawing/paths
 import ../play/game { Game }
 import ../play/snapshot { Snapshot }
 import ../rules/levels { Level }
 import ../rules/piece { Piece }
+import ../rules/solutions { par_solution }
 import ./games { pieces, saved_text }
 
 // Splits, par and bare cells.
@@ -23,6 +25,14 @@ pub fn press_keys(tab: BrowserTab, keys: Str) {
 pub fn ask_for_hint(tab: BrowserTab) {
   tab.press("h")
   expect becomes_true(2s, () => tab.count(css(".marks")) == 1)
+}
+
+// Asks for a hint, and returns the piece of par's solution that it outlines.
+pub fn ask_for_outline(tab: BrowserTab, level: Level) -> Piece {
+  ask_for_hint(tab)
+  outline = tab.attribute(css(".outlined path.line"), "d")
+  outlined = pieces(par_solution(level)).first_where(piece => paths.outline(piece) == outline)
+  outlined else panic("it isn't one of par's")
 }
 
 pub fn open_on_phone(address: Str, width: Int, height: Int) -> BrowserTab {
