@@ -79,11 +79,6 @@ proof fn first_cells_line_up(own: [Cell], others: [Cell]) {
   }
 
   slides_in_order(own, others, to[0].x - from[0].x, to[0].y - from[0].y)
-  prove every x: i128 {
-    every y: i128 { slides_onto(own, others, x, y) == is_slid(from, to, x, y) }
-  } by {
-    slides_in_order(own, others, x, y)
-  }
 }
 
 proof fn slides_in_order(own: [Cell], others: [Cell], x: Int, y: Int) {
@@ -101,8 +96,6 @@ proof fn slide_keeps_order(own: [Cell], others: [Cell], x: Int, y: Int) {
   claim slides_onto(own, others, x, y) == is_slid(own, others, x, y)
 
   if own.size > 0 and slides_onto(own, others, x, y) {
-    prove others.size > 0 and others[0].x == own[0].x + x and others[0].y == own[0].y + y
     slide_keeps_order(own[1..], others[1..], x, y)
-    prove slides_onto(own[1..], others[1..], x, y)
   }
 }
