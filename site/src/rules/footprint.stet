@@ -22,8 +22,8 @@ pub fn in_order(cells: [Cell]) -> List<Cell> {
   ordered
 }
 
-// These two make those comparisons, and their claims say what equal lists mean. The rest of the
-// file is their proof.
+// The next two claims say what it means for two footprints, or two shapes, to be equal. The rest of
+// the file is their proof.
 pub fn have_one_footprint(one: Piece, other: Piece) -> Bool {
   claim result == slides_onto(one.cells(), other.cells(), 0, 0)
 
